@@ -1,0 +1,100 @@
+// Numbering plans, and the checks that a list of them has to pass before it's used.
+
+import json { Json }
+
+// How one region's numbers are dialed. Digits are held as text, since their opening zeros matter.
+pub data Plan {
+  // Any name that the caller likes, such as "GB".
+  region: Text,
+  // What follows the plus sign, such as "44". Several regions may share one.
+  country_code: Text,
+  // What's dialed in this region to call abroad, such as "00", or "" if there's nothing.
+  exit_prefix: Text,
+  // What's dialed in this region before a national number, such as "0", or "" if there's nothing.
+  domestic_prefix: Text,
+  // A national number starts with one of these.
+  leading_digits: List<Text>,
+  // A national number has one of these counts of digits. Prefixes don't count.
+  lengths: List<Int>,
+}
+
+pub Plan is Json
+
+// Why plans were refused. Each case names the regions that are at fault.
+pub type PlanError =
+  | bad_country_code(Text)
+  | bad_exit_prefix(Text)
+  | bad_domestic_prefix(Text)
+  | bad_leading_digits(Text)
+  | bad_lengths(Text)
+  | repeated_region(Text)
+  | overlapping_codes(Text, Text)
+  | unknown_home(Text)
+
+PlanError is Shown {
+  fn text(self) -> Text {
+    match self {
+      :bad_country_code(region) => "{region}'s country code has to be digits, and not start with 0"
+      :bad_exit_prefix(region) => "{region}'s exit prefix has to be digits"
+      :bad_domestic_prefix(region) =>
+        "{region}'s domestic prefix has to be digits, and not start with its exit prefix"
+      :bad_leading_digits(region) => "{region} needs leading digits, and each has to be digits"
+      :bad_lengths(region) => "{region} needs lengths, and each has to be at least 1"
+      :repeated_region(region) => "{region} has more than one plan"
+      :overlapping_codes(shorter, longer) => "{longer}'s country code starts with {shorter}'s"
+      :unknown_home(region) => "there's no plan for the home region, {region}"
+    }
+  }
+}
+
+// Whether a national number, with no prefixes, is valid in this region.
+pub fn Plan.allows(self, national: Str) -> Bool {
+  @lengths.has(national.size) and @leading_digits.any(leading => national.starts_with(leading))
+}
+
+// Whether someone in this region who dials these digits is calling abroad.
+pub fn Plan.is_exit(self, digits: Str) -> Bool {
+  not @exit_prefix.is_empty() and digits.starts_with(@exit_prefix)
+}
+
+// Fails with the first fault in the plans, if they have one.
+pub fn check(plans: [Plan]) fails PlanError {
+  for at, plan in plans {
+    plan.check_fields()
+    if plans[..at].any(earlier => earlier.region == plan.region) {
+      fail :repeated_region(plan.region)
+    }
+
+    // With both 1 and 1264 as codes, one number would have two values.
+    if plans.first_where(other => plan.code_extends(other)) is some(shorter) {
+      fail :overlapping_codes(shorter.region, plan.region)
+    }
+  }
+}
+
+fn Plan.check_fields(self) fails PlanError {
+  // A code such as 0044 has an exit prefix in it, and would match no number.
+  if @country_code.is_empty() or @country_code.starts_with("0") or not is_digits(@country_code) {
+    fail :bad_country_code(@region)
+  }
+
+  if not is_digits(@exit_prefix) { fail :bad_exit_prefix(@region) }
+
+  // If it started with the exit prefix, every domestic call would go abroad.
+  if not is_digits(@domestic_prefix) or @is_exit(@domestic_prefix) {
+    fail :bad_domestic_prefix(@region)
+  }
+
+  // An empty entry would match anything, and so take a domestic prefix for part of the number.
+  if @leading_digits.is_empty() or @leading_digits.any(it => it.is_empty() or not is_digits(it)) {
+    fail :bad_leading_digits(@region)
+  }
+
+  if @lengths.is_empty() or @lengths.any(length => length < 1) { fail :bad_lengths(@region) }
+}
+
+fn Plan.code_extends(self, other: Plan) -> Bool {
+  @country_code != other.country_code and @country_code.starts_with(other.country_code)
+}
+
+fn is_digits(text: Str) -> Bool { text.bytes.all(byte => byte.is_digit()) }
