@@ -2,7 +2,9 @@
 
 pub module
 
+import ./numbers
 import ./plans
 
 pub type Plan = plans.Plan
 pub type PlanError = plans.PlanError
+pub type Problem = numbers.Problem
