@@ -1,13 +1,38 @@
 // The two outcomes of reading a phone number.
 
+// A number in canonical form, which is the same however it was written and wherever it was read.
+pub data Number {
+  country_code: Text,
+  // This has no dialing prefix, but may start with a zero, as Rome's numbers do.
+  national: Text,
+}
+
+// Prints as +442079460958.
+Number is Shown {
+  fn text(self) -> Text { "+{@country_code}{@national}" }
+}
+
 // Why some text wasn't read as a number.
 pub type Problem =
+  | too_short
+  | too_long
+  // It's between two valid lengths, so it could have too few digits or too many.
+  | wrong_length
+  // No number in that country starts that way.
+  | wrong_leading_digits
+  // It's international, and no plan has its country code.
+  | unknown_country
   // A character that has no place there, such as a letter or a plus sign among the digits.
   | unexpected(Char)
 
 Problem is Shown {
   fn text(self) -> Text {
     match self {
+      :too_short => "the number is too short"
+      :too_long => "the number is too long"
+      :wrong_length => "the number has too few or too many digits"
+      :wrong_leading_digits => "no number in that country starts with those digits"
+      :unknown_country => "there's no plan for that country code"
       :unexpected(c) => "unexpected character '{c}'"
     }
   }
