@@ -8,12 +8,20 @@ import ./written { Written }
 // One way to split the digits. The plan may or may not allow the national number that's left.
 type Reading { plan: read Plan, national: Str }
 
-pub fn resolve(written: Written, plans: [Plan]) -> Number fails Problem {
-  if not written.has_plus { fail :unknown_country }
-  readings = readings_from_abroad(written.digits, plans)
-  if readings.is_empty() { fail missing_country(written.digits, plans) }
-  reading = readings.first_where(it => it.plan.allows(it.national)) else fail misfit(readings)
-  Number { country_code: reading.plan.country_code, national: reading.national }
+pub fn resolve(written: Written, plans: [Plan], home: Plan) -> Number fails Problem {
+  international = international_digits(written, home)
+  from_abroad = if international is some(digits) { readings_from_abroad(digits, plans) } else { [] }
+  at_home = if written.has_plus { [] } else { readings_at_home(written.digits, plans, home) }
+  if choose(from_abroad + at_home) is some(number) { return number }
+
+  digits = international else fail misfit(at_home)
+  fail if from_abroad.is_empty() { missing_country(digits, plans) } else { misfit(from_abroad) }
+}
+
+// Returns what follows the plus sign or the exit prefix, if there is one.
+fn international_digits(written: Written, home: Plan) -> Str? {
+  if written.has_plus { return written.digits }
+  if home.is_exit(written.digits) { written.digits.strip_prefix(home.exit_prefix) } else { none }
 }
 
 // The digits start with a country code.
@@ -25,6 +33,39 @@ fn readings_from_abroad(digits: Str, plans: [Plan]) -> List<Reading> {
   }
 
   readings
+}
+
+// A domestic call reaches every region that shares the home's country code.
+fn readings_at_home(digits: Str, plans: [Plan], home: Plan) -> List<Reading> {
+  var readings = List<Reading>()
+  for plan in plans {
+    if plan.country_code != home.country_code { continue }
+
+    // The exchange would send a call that starts with the exit prefix abroad.
+    if not home.is_exit(digits) and digits.strip_prefix(home.domestic_prefix) is some(national) {
+      readings.push(Reading { plan, national })
+    }
+
+    // People leave the domestic prefix off, and spreadsheets drop an opening zero.
+    if not home.domestic_prefix.is_empty() { readings.push(Reading { plan, national: digits }) }
+  }
+
+  readings
+}
+
+// Returns the one number that the plans allow, or none if they allow none.
+fn choose(readings: [Reading]) -> Number? fails Problem {
+  var allowed = List<Number>()
+  for reading in readings {
+    if reading.plan.allows(reading.national) { allowed.push_unique(reading.number()) }
+  }
+
+  if allowed.size > 1 { fail :ambiguous(allowed) }
+  allowed.first()
+}
+
+fn Reading.number(self) -> Number {
+  Number { country_code: @plan.country_code, national: @national }
 }
 
 // Says what's wrong with digits that should start with a country code, and don't.

@@ -16,6 +16,8 @@ Number is Shown {
 pub type Problem =
   | too_short
   | too_long
+  // The plans allow each of these readings, and nothing in the text says which was meant.
+  | ambiguous(List<Number>)
   // It's between two valid lengths, so it could have too few digits or too many.
   | wrong_length
   // No number in that country starts that way.
@@ -30,6 +32,7 @@ Problem is Shown {
     match self {
       :too_short => "the number is too short"
       :too_long => "the number is too long"
+      :ambiguous(numbers) => "the number could be {numbers.map(it => it.text()).join(" or ")}"
       :wrong_length => "the number has too few or too many digits"
       :wrong_leading_digits => "no number in that country starts with those digits"
       :unknown_country => "there's no plan for that country code"

@@ -23,5 +23,5 @@ pub fn Reader.new(plans: [Plan], home: Str) -> Reader fails PlanError {
 }
 
 pub fn Reader.parse(self, text: Str) -> Number fails Problem {
-  dialing.resolve(written.scan(text), @plans)
+  dialing.resolve(written.scan(text), @plans, @home)
 }

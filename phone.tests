@@ -1,4 +1,4 @@
-import ./samples { britain, niue, world }
+import ./samples { britain, canada, niue, world }
 
 // Reads a number in one of the sample regions, and prints it.
 fn read_in(home: Str, text: Str) -> Text { Reader.new(world, home).parse(text).text() }
@@ -36,4 +36,68 @@ test "a number between two valid lengths is neither too short nor too long" {
 test "a number that no plan covers is refused" {
   expect read_in("GB", "+33 1 23 45 67 89") fails :unknown_country
   expect read_in("GB", "+44 60 7946 0958") fails :wrong_leading_digits
+}
+
+test "domestic and international spellings are equal" {
+  expect read_in("GB", each("020 7946 0958", "20 7946 0958", "00 44 20 7946 0958"))
+    == "+442079460958"
+  expect read_in("US", "011 44 20 7946 0958") == "+442079460958"
+  expect read_in("RU", "8-10-44-20-7946-0958") == "+442079460958"
+  expect read_in("US", each("(212) 555-0123", "1-212-555-0123")) == "+12125550123"
+}
+
+test "only the home's prefixes are dialing instructions" {
+  expect read_in("US", each("00 44 20 7946 0958", "0 212 555 0123")) fails :wrong_leading_digits
+  expect read_in("GB", "011 44 20 7946 0958") fails :too_long
+}
+
+test "a domestic call reaches regions that share the country code" {
+  expect read_in("CA", each("212 555 0123", "1 212 555 0123")) == "+12125550123"
+  expect read_in("GB", "4002") fails :wrong_leading_digits
+}
+
+test "a zero stays where the plan has no domestic prefix" {
+  expect read_in("IT", each("06 1234 5678", "0039 06 1234 5678")) == "+390612345678"
+  expect read_in("IT", "6 1234 5678") fails :wrong_leading_digits
+}
+
+test "an opening digit is a prefix only if the rest is a number" {
+  expect read_in("RU", each("8 800 555 3535", "800 555 3535")) == "+78005553535"
+}
+
+test "a broken international number isn't taken for a domestic one" {
+  expect read_in("IT", "0044 20 7946") fails :too_short
+  expect read_in("IT", "0099 123456") fails :unknown_country
+  expect read_in("RU", "810 44 20 7946") fails :too_short
+}
+
+test "a home with no exit prefix needs a plus sign to call abroad" {
+  reader = Reader.new([britain, Plan { ..canada, exit_prefix: "" }], "CA")
+  expect reader.parse("416 555 0123").text() == "+14165550123"
+  expect reader.parse("44 20 7946 0958") fails :wrong_leading_digits
+}
+
+test "a prefix doesn't count toward the length" {
+  expect read_in("GB", each("020 7946 09", "0", "00", "")) fails :too_short
+  expect read_in("GB", "020 7946 09580") fails :too_long
+}
+
+// The numbers that some text could be, or none if it isn't ambiguous.
+fn choices_in(home: Str, text: Str) -> List<Text> {
+  _ = read_in(home, text) catch :ambiguous(choices) { return choices.map(it => it.text()) }
+  []
+}
+
+test "a digit that could be the domestic prefix or part of the number is ambiguous" {
+  expect choices_in("BY", "8 201 234 567") == ["+375201234567", "+3758201234567"]
+  expect read_in("BY", "+375 201 234 567") == "+375201234567"
+  expect read_in("BY", "8 8201 234 567") == "+3758201234567"
+}
+
+test "digits that could be the exit prefix or part of the number are ambiguous" {
+  expect choices_in("RU", "810 683 4002") == ["+6834002", "+78106834002"]
+}
+
+test "a number that two regions allow isn't ambiguous" {
+  expect read_in(each("US", "CA"), each("800 555 0123", "+1 800 555 0123")) == "+18005550123"
 }
