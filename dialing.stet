@@ -3,16 +3,27 @@
 
 import ./numbers { Number, Problem }
 import ./plans { Plan }
-import ./written { Written }
+import ./written { Span, Written }
 
 // One way to split the digits. The plan may or may not allow the national number that's left.
-type Reading { plan: read Plan, national: Str }
+type Reading { plan: read Plan, national: Str, rank: Rank }
+
+// A loose reading is a common way to miswrite a number, and counts only if no proper one is
+// allowed. Otherwise it would make some correctly written numbers ambiguous.
+type Rank = proper | loose
 
 pub fn resolve(written: Written, plans: [Plan], home: Plan) -> Number fails Problem {
   international = international_digits(written, home)
-  from_abroad = if international is some(digits) { readings_from_abroad(digits, plans) } else { [] }
+  from_abroad = if international is some(digits) {
+    readings_from_abroad(digits, written, plans)
+  } else {
+    []
+  }
+
   at_home = if written.has_plus { [] } else { readings_at_home(written.digits, plans, home) }
-  if choose(from_abroad + at_home) is some(number) { return number }
+  readings = from_abroad + at_home
+  if choose(readings, :proper) is some(number) { return number }
+  if choose(readings, :loose) is some(number) { return number }
 
   digits = international else fail misfit(at_home)
   fail if from_abroad.is_empty() { missing_country(digits, plans) } else { misfit(from_abroad) }
@@ -24,12 +35,22 @@ fn international_digits(written: Written, home: Plan) -> Str? {
   if home.is_exit(written.digits) { written.digits.strip_prefix(home.exit_prefix) } else { none }
 }
 
-// The digits start with a country code.
-fn readings_from_abroad(digits: Str, plans: [Plan]) -> List<Reading> {
+// `digits` is the end of the written digits, from where a country code should start.
+fn readings_from_abroad(digits: Str, written: Written, plans: [Plan]) -> List<Reading> {
   var readings = List<Reading>()
   for plan in plans {
-    national = digits.strip_prefix(plan.country_code) else continue
-    readings.push(Reading { plan, national })
+    after_code = digits.strip_prefix(plan.country_code) else continue
+    readings.push(Reading { plan, national: after_code, rank: :proper })
+
+    // In +44 (0)20 7946 0958, the brackets say that the 0 may be a prefix.
+    national = without_domestic_prefix(after_code, plan) else continue
+    size = written.digits.size
+    prefix = Span { start: size - after_code.size, end: size - national.size }
+    readings.push(Reading {
+      plan,
+      national,
+      rank: if written.bracketed.has(prefix) { :proper } else { :loose },
+    })
   }
 
   readings
@@ -43,21 +64,37 @@ fn readings_at_home(digits: Str, plans: [Plan], home: Plan) -> List<Reading> {
 
     // The exchange would send a call that starts with the exit prefix abroad.
     if not home.is_exit(digits) and digits.strip_prefix(home.domestic_prefix) is some(national) {
-      readings.push(Reading { plan, national })
+      readings.push(Reading { plan, national, rank: :proper })
     }
 
     // People leave the domestic prefix off, and spreadsheets drop an opening zero.
-    if not home.domestic_prefix.is_empty() { readings.push(Reading { plan, national: digits }) }
+    if not home.domestic_prefix.is_empty() {
+      readings.push(Reading { plan, national: digits, rank: :proper })
+    }
+
+    // Spreadsheets drop a plus sign too.
+    after_code = digits.strip_prefix(plan.country_code) else continue
+    readings.push(Reading { plan, national: after_code, rank: :loose })
+    national = without_domestic_prefix(after_code, plan) else continue
+    readings.push(Reading { plan, national, rank: :loose })
   }
 
   readings
 }
 
-// Returns the one number that the plans allow, or none if they allow none.
-fn choose(readings: [Reading]) -> Number? fails Problem {
+fn without_domestic_prefix(digits: Str, plan: Plan) -> Str? {
+  from digits
+
+  if plan.domestic_prefix.is_empty() { none } else { digits.strip_prefix(plan.domestic_prefix) }
+}
+
+// Returns the one number of this rank that the plans allow, or none if they allow none.
+fn choose(readings: [Reading], rank: Rank) -> Number? fails Problem {
   var allowed = List<Number>()
   for reading in readings {
-    if reading.plan.allows(reading.national) { allowed.push_unique(reading.number()) }
+    if reading.rank == rank and reading.plan.allows(reading.national) {
+      allowed.push_unique(reading.number())
+    }
   }
 
   if allowed.size > 1 { fail :ambiguous(allowed) }

@@ -101,3 +101,34 @@ test "digits that could be the exit prefix or part of the number are ambiguous" 
 test "a number that two regions allow isn't ambiguous" {
   expect read_in(each("US", "CA"), each("800 555 0123", "+1 800 555 0123")) == "+18005550123"
 }
+
+test "a domestic prefix after the country code is dropped" {
+  text = each("+44 (0)20 7946 0958", "+44 020 7946 0958", "0044 (0) 20 7946 0958")
+  expect read_in("IT", text) == "+442079460958"
+  expect read_in("GB", "+44 (0)20 7946 09") fails :too_short
+  expect read_in("GB", "+44 00 20 7946 0958") fails :wrong_leading_digits
+}
+
+test "a zero after the country code stays unless that country's plan calls it a prefix" {
+  expect read_in("GB", "+39 (0)6 1234 5678") == "+390612345678"
+  expect read_in("GB", "+1 (0)212 555 0123") fails :wrong_leading_digits
+}
+
+test "a correct international number is read as it's written" {
+  expect read_in("GB", each("+375 8 201 234 567", "+375 (820) 1234567")) == "+3758201234567"
+}
+
+test "a bracketed prefix that could be part of the number is ambiguous" {
+  expect choices_in("GB", "+375 (8) 201 234 567") == ["+3758201234567", "+375201234567"]
+  expect choices_in("GB", "00375 (8) 201 234 567") == ["+3758201234567", "+375201234567"]
+}
+
+test "the home's country code needs no plus sign" {
+  expect read_in("GB", each("442079460958", "44 (0)20 7946 0958")) == "+442079460958"
+  expect read_in("IT", "39 06 1234 5678") == "+390612345678"
+  expect read_in("GB", "39 06 1234 5678") fails :too_long
+}
+
+test "a domestic number that starts like the home's country code keeps those digits" {
+  expect read_in("IT", "393 123 4567") == "+393931234567"
+}

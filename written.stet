@@ -7,7 +7,12 @@ pub data Written {
   has_plus: Bool,
   // These are ASCII, and still include any dialing prefixes.
   digits: Text,
+  // The groups of digits that were in brackets.
+  bracketed: List<Span>,
 }
+
+// Positions in `digits`, up to but not including `end`.
+pub data Span { start: Size, end: Size }
 
 // What a character means in the main part of a number.
 type Mark = digit | plus | open | close | spacer | other
@@ -15,7 +20,7 @@ type Mark = digit | plus | open | close | spacer | other
 pub fn scan(text: Str) -> Written fails Problem {
   chars = without_scheme(text).char_list()
   if chars.first_where(c => mark(c) is :other) is some(c) { fail :unexpected(c) }
-  Written { has_plus: has_plus(chars), digits: digits_in(chars) }
+  Written { has_plus: has_plus(chars), digits: digits_in(chars), bracketed: bracketed_in(chars) }
 }
 
 // Address books export numbers as links, such as tel:+1-212-555-0123.
@@ -38,6 +43,24 @@ fn digits_in(chars: [Char]) -> Text {
   }
 
   digits
+}
+
+// A bracket with no partner is ignored, since it changes no digit.
+fn bracketed_in(chars: [Char]) -> List<Span> {
+  var spans = List<Span>(), digit_count = 0
+  var opened_at: Size? = none
+  for c in chars {
+    match mark(c) {
+      :digit => digit_count += 1
+      :open => opened_at = digit_count
+      :close => if opened_at.take() is some(start) and start < digit_count {
+        spans.push(Span { start, end: digit_count })
+      }
+      :plus | :spacer | :other => {}
+    }
+  }
+
+  spans
 }
 
 fn ascii_digit(c: Char) -> Ascii? { u8(0x30 + try unicode.digit_value(c)) }

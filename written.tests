@@ -32,3 +32,10 @@ test "letters and footnote marks are refused, and not skipped" {
   expect scan("1-800-FLOWERS") fails :unexpected('F')
   expect scan("212 555 0123²") fails :unexpected('²')
 }
+
+test "bracketed groups are found by their digits" {
+  expect scan("(+44) (0)20 ( 79 46 ) 0958").bracketed
+    == [Span { start: 0, end: 2 }, Span { start: 2, end: 3 }, Span { start: 5, end: 9 }]
+
+  expect scan(each("020) 7946", "(020 7946", "(+)44 20")).bracketed.is_empty()
+}
