@@ -22,8 +22,8 @@ pub fn resolve(written: Written, plans: [Plan], home: Plan) -> Number fails Prob
 
   at_home = if written.has_plus { [] } else { readings_at_home(written.digits, plans, home) }
   readings = from_abroad + at_home
-  if choose(readings, :proper) is some(number) { return number }
-  if choose(readings, :loose) is some(number) { return number }
+  if choose(readings, :proper, written) is some(number) { return number }
+  if choose(readings, :loose, written) is some(number) { return number }
 
   digits = international else fail misfit(at_home)
   fail if from_abroad.is_empty() { missing_country(digits, plans) } else { misfit(from_abroad) }
@@ -89,11 +89,11 @@ fn without_domestic_prefix(digits: Str, plan: Plan) -> Str? {
 }
 
 // Returns the one number of this rank that the plans allow, or none if they allow none.
-fn choose(readings: [Reading], rank: Rank) -> Number? fails Problem {
+fn choose(readings: [Reading], rank: Rank, written: Written) -> Number? fails Problem {
   var allowed = List<Number>()
   for reading in readings {
     if reading.rank == rank and reading.plan.allows(reading.national) {
-      allowed.push_unique(reading.number())
+      allowed.push_unique(reading.number(written))
     }
   }
 
@@ -101,8 +101,8 @@ fn choose(readings: [Reading], rank: Rank) -> Number? fails Problem {
   allowed.first()
 }
 
-fn Reading.number(self) -> Number {
-  Number { country_code: @plan.country_code, national: @national }
+fn Reading.number(self, written: Written) -> Number {
+  Number { country_code: @plan.country_code, national: @national, extension: written.extension }
 }
 
 // Says what's wrong with digits that should start with a country code, and don't.

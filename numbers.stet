@@ -5,11 +5,16 @@ pub data Number {
   country_code: Text,
   // This has no dialing prefix, but may start with a zero, as Rome's numbers do.
   national: Text,
+  // Its digits, with any opening zeros.
+  extension: Text? = none,
 }
 
-// Prints as +442079460958.
+// Prints as +442079460958, or +442079460958;ext=12, which reads back as the same number.
 Number is Shown {
-  fn text(self) -> Text { "+{@country_code}{@national}" }
+  fn text(self) -> Text {
+    main = "+{@country_code}{@national}"
+    if @extension is some(digits) { "{main};ext={digits}" } else { main }
+  }
 }
 
 // Why some text wasn't read as a number.
@@ -26,6 +31,9 @@ pub type Problem =
   | unknown_country
   // A character that has no place there, such as a letter or a plus sign among the digits.
   | unexpected(Char)
+  // An extension's label isn't followed by one run of digits, or the number ends with digits in
+  // brackets, which may or may not be an extension.
+  | unclear_extension
 
 Problem is Shown {
   fn text(self) -> Text {
@@ -37,6 +45,7 @@ Problem is Shown {
       :wrong_leading_digits => "no number in that country starts with those digits"
       :unknown_country => "there's no plan for that country code"
       :unexpected(c) => "unexpected character '{c}'"
+      :unclear_extension => "the extension is unclear"
     }
   }
 }

@@ -132,3 +132,27 @@ test "the home's country code needs no plus sign" {
 test "a domestic number that starts like the home's country code keeps those digits" {
   expect read_in("IT", "393 123 4567") == "+393931234567"
 }
+
+test "an extension is part of the value" {
+  reader = Reader.new(world, "GB")
+  number = Number { country_code: "44", national: "2079460958", extension: "12" }
+  expect reader.parse(each("020 7946 0958 x12", "+44 20 7946 0958 ext. 12", "{number}")) == number
+  expect reader.parse(each("020 7946 0958", "020 7946 0958 x012")) != number
+  expect "{number}" == "+442079460958;ext=12"
+}
+
+test "an extension doesn't make up for missing digits, or make a number too long" {
+  expect read_in("US", "212 555 01 x23") fails :too_short
+  expect read_in("US", "x2125550123") fails :too_short
+  expect read_in("IT", "06 1234 x5678") == "+39061234;ext=5678"
+}
+
+test "each choice for an ambiguous number has the extension" {
+  expect choices_in("BY", "8 201 234 567 x9") == ["+375201234567;ext=9", "+3758201234567;ext=9"]
+}
+
+test "equal numbers are one key" {
+  reader = Reader.new(world, "GB")
+  spellings = ["020 7946 0958", "+44 (0)20 7946 0958", "020 7946 0958 x1"]
+  expect Set.of(spellings.map(text => reader.parse(text))).size == 2
+}

@@ -1,4 +1,5 @@
-// Separates a written number's digits from its punctuation. Nothing here depends on a plan.
+// Separates a written number's digits from its punctuation and its extension. Nothing here depends
+// on a plan.
 
 import unicode
 import ./numbers { Problem }
@@ -9,6 +10,7 @@ pub data Written {
   digits: Text,
   // The groups of digits that were in brackets.
   bracketed: List<Span>,
+  extension: Text?,
 }
 
 // Positions in `digits`, up to but not including `end`.
@@ -17,11 +19,60 @@ pub data Span { start: Size, end: Size }
 // What a character means in the main part of a number.
 type Mark = digit | plus | open | close | spacer | other
 
+const extension_labels: List<Text> = ["x", "ext", "extn", "extension", "#"]
+
 pub fn scan(text: Str) -> Written fails Problem {
+  // The main part ends at anything unfamiliar, so even a label that isn't known here keeps an
+  // extension's digits out of it.
   chars = without_scheme(text).char_list()
-  if chars.first_where(c => mark(c) is :other) is some(c) { fail :unexpected(c) }
-  Written { has_plus: has_plus(chars), digits: digits_in(chars), bracketed: bracketed_in(chars) }
+  end = chars.find_where(c => mark(c) is :other) else chars.size
+  main = chars[..end]
+  written = Written {
+    has_plus: has_plus(main),
+    digits: digits_in(main),
+    bracketed: bracketed_in(main),
+    extension: if end < chars.size { extension_in(chars[end..]) } else { none },
+  }
+
+  // In 030 123456 (12), the last digits may well be an extension.
+  if written.bracketed.last() is some(span) and span.start > 0 and span.end == written.digits.size {
+    fail :unclear_extension
+  }
+
+  written
 }
+
+// Reads all that follows the main part, which has to be a label and then one run of digits.
+fn extension_in(tail: [Char]) -> Text fails Problem {
+  require not tail.is_empty()
+
+  start = tail.find_where(c => mark(c) is :digit) else tail.size
+  if not is_extension_label(tail[..start]) { fail :unexpected(tail[0]) }
+
+  // More digits after a gap may be another extension, or a second number.
+  rest = tail[start..]
+  end = rest.find_where(c => mark(c) is not :digit) else rest.size
+  if end == 0 or not rest[end..].all(c => c == '#' or mark(c) is :spacer | :close) {
+    fail :unclear_extension
+  }
+
+  digits_in(rest)
+}
+
+fn is_extension_label(label: [Char]) -> Bool {
+  // A phone dials the digits after a pause. With a space, the comma is more likely part of a list.
+  if label.all(is_pause) { return true }
+
+  var word = ""
+  for c in label {
+    is_filler = is_pause(c) or c is ':' | '=' or mark(c) is :spacer | :open | :close
+    if not is_filler { word.push_char(c.lower_ascii()) }
+  }
+
+  extension_labels.has(word)
+}
+
+fn is_pause(c: Char) -> Bool { c is ',' | ';' }
 
 // Address books export numbers as links, such as tel:+1-212-555-0123.
 fn without_scheme(text: Str) -> Str {

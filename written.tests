@@ -39,3 +39,49 @@ test "bracketed groups are found by their digits" {
 
   expect scan(each("020) 7946", "(020 7946", "(+)44 20")).bracketed.is_empty()
 }
+
+test "an extension can be labeled in many ways" {
+  tail = each(
+    "x45",
+    " X 45",
+    " ext. 45",
+    ", Ext: 45.",
+    " extn 45",
+    " extension 45",
+    " (ext. 45)",
+    " - x45",
+    " #45",
+    ";ext=45",
+    ",45",
+    ",,45#",
+    ";45",
+    " x(45) ",
+    " x٤٥",
+  )
+
+  written = scan("212 555 0123{tail}")
+  expect written.digits == "2125550123" and written.extension == "45"
+}
+
+test "an extension keeps its opening zeros" {
+  expect scan("212 555 0123 x007").extension == "007"
+  expect scan("212 555 0123").extension is none
+}
+
+test "digits after an unknown label are refused, and not added to the number" {
+  expect scan("030 123456 Durchwahl 12") fails :unexpected('D')
+  expect scan("030 123456 extra 12") fails :unexpected('e')
+  expect scan("030 123456*12") fails :unexpected('*')
+  expect scan("030 123456, 654321") fails :unexpected(',')
+}
+
+test "an extension is one run of digits, and comes last" {
+  expect scan(
+    "212 555 0123{each(" x", " ext.", " x1 x2", " x12-34", " x12 home", ",212 555 0124")}"
+  ) fails :unclear_extension
+}
+
+test "digits in brackets at the end may be an extension" {
+  expect scan(each("030 123456 (12)", "(030) 123456 [12] ()")) fails :unclear_extension
+  expect scan("(030 123456)").digits == "030123456"
+}
