@@ -22,6 +22,16 @@ pub fn Reader.new(plans: [Plan], home: Str) -> Reader fails PlanError {
   Reader { plans, home: home_plan }
 }
 
+// Returns the one number that the text can mean, or fails and says why there isn't just one.
 pub fn Reader.parse(self, text: Str) -> Number fails Problem {
   dialing.resolve(written.scan(text), @plans, @home)
+}
+
+// Returns the regions that a number belongs to, in the order of their plans. Where several plans
+// allow it, the longest leading digits win, so a plan can carve its area codes out of another's.
+pub fn Reader.regions(self, number: Number) -> List<Text> {
+  owners =
+    @plans.filter(it => it.country_code == number.country_code and it.allows(number.national))
+  longest = owners.map(plan => plan.leading_size(number.national)).max() else return []
+  owners.filter(plan => plan.leading_size(number.national) == longest).map(plan => plan.region)
 }

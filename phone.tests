@@ -156,3 +156,17 @@ test "equal numbers are one key" {
   spellings = ["020 7946 0958", "+44 (0)20 7946 0958", "020 7946 0958 x1"]
   expect Set.of(spellings.map(text => reader.parse(text))).size == 2
 }
+
+test "the longest leading digits say which region has a number" {
+  reader = Reader.new(world, each("GB", "US", "CA"))
+  expect reader.regions(reader.parse("+44 20 7946 0958")) == ["GB"]
+  expect reader.regions(reader.parse("+1 212 555 0123")) == ["US"]
+  expect reader.regions(reader.parse("+1 416 555 0123")) == ["CA"]
+  expect reader.regions(reader.parse("+1 800 555 0123")) == ["US", "CA"]
+}
+
+test "a number that no plan allows has no region" {
+  reader = Reader.new(world, "GB")
+  expect reader.regions(Number { country_code: "33", national: "2079460958" }).is_empty()
+  expect reader.regions(Number { country_code: "44", national: "207946" }).is_empty()
+}

@@ -52,6 +52,13 @@ pub fn Plan.allows(self, national: Str) -> Bool {
   @lengths.has(national.size) and @leading_digits.any(leading => national.starts_with(leading))
 }
 
+// The size of the longest leading digits that a national number starts with, or 0 if there are
+// none.
+pub fn Plan.leading_size(self, national: Str) -> Int {
+  @leading_digits.map(leading => if national.starts_with(leading) { leading.size } else { 0 }).max()
+    else 0
+}
+
 // Whether someone in this region who dials these digits is calling abroad.
 pub fn Plan.is_exit(self, digits: Str) -> Bool {
   not @exit_prefix.is_empty() and digits.starts_with(@exit_prefix)
