@@ -25,25 +25,26 @@ pub fn resolve(written: Written, plans: [Plan], home: Plan) -> Number fails Prob
   if choose(readings, :proper, written) is some(number) { return number }
   if choose(readings, :loose, written) is some(number) { return number }
 
-  digits = international else fail misfit(at_home)
-  fail if from_abroad.is_empty() { missing_country(digits, plans) } else { misfit(from_abroad) }
+  if international is none { fail misfit(at_home) }
+  fail if from_abroad.is_empty() { :unknown_country } else { misfit(from_abroad) }
 }
 
 // Returns what follows the plus sign or the exit prefix, if there is one.
 fn international_digits(written: Written, home: Plan) -> Str? {
-  if written.has_plus { return written.digits }
-  if home.is_exit(written.digits) { written.digits.strip_prefix(home.exit_prefix) } else { none }
+  from written
+
+  if written.has_plus { written.digits } else { after(home.exit_prefix, written.digits) }
 }
 
 // `digits` is the end of the written digits, from where a country code should start.
 fn readings_from_abroad(digits: Str, written: Written, plans: [Plan]) -> List<Reading> {
   var readings = List<Reading>()
   for plan in plans {
-    after_code = digits.strip_prefix(plan.country_code) else continue
+    after_code = after(plan.country_code, digits) else continue
     readings.push(Reading { plan, national: after_code, rank: :proper })
 
     // In +44 (0)20 7946 0958, the brackets say that the 0 may be a prefix.
-    national = without_domestic_prefix(after_code, plan) else continue
+    national = after(plan.domestic_prefix, after_code) else continue
     size = written.digits.size
     prefix = Span { start: size - after_code.size, end: size - national.size }
     readings.push(Reading {
@@ -63,29 +64,33 @@ fn readings_at_home(digits: Str, plans: [Plan], home: Plan) -> List<Reading> {
     if plan.country_code != home.country_code { continue }
 
     // The exchange would send a call that starts with the exit prefix abroad.
-    if not home.is_exit(digits) and digits.strip_prefix(home.domestic_prefix) is some(national) {
+    stays_home = not home.is_exit(digits)
+    if stays_home and after(home.domestic_prefix, digits) is some(national) {
       readings.push(Reading { plan, national, rank: :proper })
     }
 
-    // People leave the domestic prefix off, and spreadsheets drop an opening zero.
-    if not home.domestic_prefix.is_empty() {
+    // A domestic prefix may have been left off, as when a spreadsheet drops an opening zero.
+    if stays_home or not home.domestic_prefix.is_empty() {
       readings.push(Reading { plan, national: digits, rank: :proper })
     }
 
     // Spreadsheets drop a plus sign too.
-    after_code = digits.strip_prefix(plan.country_code) else continue
+    after_code = after(plan.country_code, digits) else continue
     readings.push(Reading { plan, national: after_code, rank: :loose })
-    national = without_domestic_prefix(after_code, plan) else continue
+    national = after(plan.domestic_prefix, after_code) else continue
     readings.push(Reading { plan, national, rank: :loose })
   }
 
   readings
 }
 
-fn without_domestic_prefix(digits: Str, plan: Plan) -> Str? {
+// Returns the digits that follow a prefix or a code, or none if they don't start with it or the
+// plan has none. Digits that stop partway through it have nothing after it, and so are too short.
+fn after(opening: Str, digits: Str) -> Str? {
   from digits
 
-  if plan.domestic_prefix.is_empty() { none } else { digits.strip_prefix(plan.domestic_prefix) }
+  if opening.is_empty() { return none }
+  if opening.starts_with(digits) { "" } else { digits.strip_prefix(opening) }
 }
 
 // Returns the one number of this rank that the plans allow, or none if they allow none.
@@ -103,12 +108,6 @@ fn choose(readings: [Reading], rank: Rank, written: Written) -> Number? fails Pr
 
 fn Reading.number(self, written: Written) -> Number {
   Number { country_code: @plan.country_code, national: @national, extension: written.extension }
-}
-
-// Says what's wrong with digits that should start with a country code, and don't.
-fn missing_country(digits: Str, plans: [Plan]) -> Problem {
-  is_cut_off = plans.any(plan => plan.country_code.starts_with(digits))
-  if is_cut_off { :too_short } else { :unknown_country }
 }
 
 // Says what's wrong when no reading is allowed. Only those that start well count, so that a prefix

@@ -170,3 +170,8 @@ test "a number that no plan allows has no region" {
   expect reader.regions(Number { country_code: "33", national: "2079460958" }).is_empty()
   expect reader.regions(Number { country_code: "44", national: "207946" }).is_empty()
 }
+
+test "digits that stop partway through a prefix are too short" {
+  expect read_in("US", each("0", "01")) fails :too_short
+  expect read_in("GB", "4") fails :too_short
+}

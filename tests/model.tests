@@ -1,0 +1,200 @@
+// Compares the reader with a model that works the other way round. In a world with only three
+// digits, the model lists every valid number and writes out each of its spellings. The reader is
+// then given every string of digits that's short enough to matter.
+
+import phone { Number, Plan, Problem, Reader }
+
+const longest_text = 6
+
+// The numbers that each text is a spelling of.
+type Spellings = Map<Text, Set<Number>>
+type Model { proper: Spellings = Map(), loose: Spellings = Map() }
+
+fn digit_strings(max_size: Int) -> List<Text> {
+  if max_size == 0 { return [""] }
+  shorter = digit_strings(max_size - 1)
+  var strings: List<Text> = [""]
+  for first in ["0", "1", "2"] { strings.append(shorter.map(rest => "{first}{rest}")) }
+  strings
+}
+
+fn model_of(plans: [Plan], home: Plan) -> Model {
+  var model = Model {}
+  for plan in plans {
+    for leading in plan.leading_digits {
+      for rest in digit_strings(3) {
+        national = "{leading}{rest}"
+        if plan.lengths.has(national.size) { model.add(plan, national, home) }
+      }
+    }
+  }
+
+  model
+}
+
+fn Model.add(edit self, plan: Plan, national: Str, home: Plan) {
+  code = plan.country_code
+  var proper: List<Text> = ["+{code}"], loose: List<Text> = ["+{code}{plan.domestic_prefix}"]
+  has_exit = home.exit_prefix != ""
+  if has_exit {
+    proper.push("{home.exit_prefix}{code}")
+    loose.push("{home.exit_prefix}{code}{plan.domestic_prefix}")
+  }
+
+  if code == home.country_code {
+    goes_abroad = has_exit and "{home.domestic_prefix}{national}".starts_with(home.exit_prefix)
+    if not goes_abroad { proper.push(home.domestic_prefix) }
+    if home.domestic_prefix != "" { proper.push("") }
+    loose.append([code, "{code}{plan.domestic_prefix}"])
+  }
+
+  number = Number { country_code: code, national }
+  for opening in proper {
+    @proper.get_or_insert("{opening}{national}", Set()).add(number)
+  }
+
+  for opening in loose {
+    @loose.get_or_insert("{opening}{national}", Set()).add(number)
+  }
+}
+
+fn Model.meanings(self, text: Str) -> Set<Number> {
+  if @proper.get(text) is some(numbers) { return numbers }
+  if @loose.get(text) is some(numbers) { return numbers }
+  Set()
+}
+
+fn meanings(reader: Reader, text: Str) -> Set<Number> {
+  number = reader.parse(text) catch problem {
+    :ambiguous(choices) = problem else return Set()
+    expect choices.size >= 2 and Set.of(choices).size == choices.size
+    return Set.of(choices)
+  }
+
+  Set.of([number])
+}
+
+// With so few values to draw from, prefixes, codes and leading digits often collide.
+table Code   | digits: Str {
+  one        | "1"
+  twenty     | "20"
+  twenty_one | "21"
+}
+
+table Exit    | digits: Str {
+  absent      | ""
+  double_zero | "00"
+  zero_one    | "01"
+  twelve      | "12"
+}
+
+table Domestic | digits: Str {
+  absent       | ""
+  zero         | "0"
+  one          | "1"
+  two_zero     | "20"
+}
+
+table Leading | digits: Str {
+  zero        | "0"
+  one         | "1"
+  two         | "2"
+  twelve      | "12"
+  zero_two    | "02"
+}
+
+type Length = Int where 1 <= it <= 4
+
+data Draw {
+  code: Code,
+  exit: Exit,
+  domestic: Domestic,
+  leading: [Leading; 2],
+  lengths: [Length; 2],
+}
+
+fn Draw.plan(self, region: Str) -> Plan {
+  Plan {
+    region,
+    country_code: @code.digits,
+    exit_prefix: @exit.digits,
+    domestic_prefix: @domestic.digits,
+    leading_digits: @leading.map(it => "{it.digits}"),
+    lengths: copy @lengths[..],
+  }
+}
+
+test "a text means just the numbers that it's a spelling of" (home: Draw, b: Draw, c: Draw) {
+  plans = [b.plan("B"), home.plan("home"), c.plan("C")]
+  reader = Reader.new(plans, "home")
+  model = model_of(plans, plans[1])
+  for digits in digit_strings(longest_text) {
+    for text in [digits, "+{digits}"] { expect meanings(reader, text) == model.meanings(text) }
+  }
+
+  // Some spellings are longer than those.
+  for text in model.proper.keys() + model.loose.keys() {
+    expect meanings(reader, text) == model.meanings(text)
+  }
+}
+
+test "every valid number reads back from how it prints" (home: Draw, other: Draw, extension: u16?) {
+  plans = [home.plan("home"), other.plan("other")]
+  reader = Reader.new(plans, "home")
+  for _, numbers in model_of(plans, plans[0]).proper {
+    for main in numbers {
+      number = Number { ..main, extension: extension.map(it => it.zero_pad(3)) }
+      expect reader.parse("{number}") == number
+    }
+  }
+}
+
+fn problem_with(reader: Reader, text: Str) -> Problem? {
+  _ = reader.parse(text) catch problem { return problem }
+  none
+}
+
+test "a number that's too short can be finished, and one that's too long can be cut down" {
+  plans = [
+    Draw {
+      code: :one,
+      exit: :zero_one,
+      domestic: :one,
+      leading: [:two, :twelve],
+      lengths: [3, 3],
+    }.plan("A"),
+    Draw {
+      code: :twenty,
+      exit: :double_zero,
+      domestic: :zero,
+      leading: [:one, :two],
+      lengths: [2, 4],
+    }.plan("B"),
+    Draw {
+      code: :twenty_one,
+      exit: :double_zero,
+      domestic: :absent,
+      leading: [:zero_two, :one],
+      lengths: [2, 3],
+    }.plan("C"),
+  ]
+
+  home = plans[each(0..3)]
+  reader = Reader.new(plans, home.region)
+  model = model_of(plans, home)
+  spellings = model.proper.keys() + model.loose.keys()
+  plus = each("", "+")
+  for digits in digit_strings(longest_text) {
+    text = "{plus}{digits}"
+    can_finish = spellings.any(it => it.size > text.size and it.starts_with(text))
+    can_cut = spellings.any(it => it.size < text.size and text.starts_with(it))
+    match problem_with(reader, text) else continue {
+      :too_short => expect can_finish
+      :too_long => expect can_cut
+      :wrong_length => expect can_finish and can_cut
+      :wrong_leading_digits | :unknown_country => expect not can_finish and not can_cut
+      :ambiguous(_) => {}
+      :unexpected(_) | :unclear_extension => expect false
+    }
+  }
+}
