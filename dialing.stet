@@ -38,6 +38,8 @@ fn international_digits(written: Written, home: Plan) -> Str? {
 
 // `digits` is the end of the written digits, from where a country code should start.
 fn readings_from_abroad(digits: Str, written: Written, plans: [Plan]) -> List<Reading> {
+  require digits.size <= written.digits.size
+
   var readings = List<Reading>()
   for plan in plans {
     after_code = after(plan.country_code, digits) else continue

@@ -2,6 +2,9 @@
 
 pub module
 
+// Contact lists hold anything, and one odd entry mustn't end the caller's program.
+must not panic
+
 import ./dialing
 import ./numbers
 import ./plans { check }
