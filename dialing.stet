@@ -3,6 +3,7 @@
 
 import ./numbers { Number, Problem }
 import ./plans { Plan }
+import ./rules { can_mean, dials_abroad, is_local, is_valid, spells, spells_properly }
 import ./written { Span, Written }
 
 // One way to split the digits. The plan may or may not allow the national number that's left.
@@ -13,6 +14,8 @@ type Reading { plan: read Plan, national: Str, rank: Rank }
 type Rank = proper | loose
 
 pub fn resolve(written: Written, plans: [Plan], home: Plan) -> Number fails Problem {
+  claim if succeeds { can_mean(written, home, plans, result) }
+
   international = international_digits(written, home)
   from_abroad = if international is some(digits) {
     readings_from_abroad(digits, written, plans)
@@ -20,7 +23,7 @@ pub fn resolve(written: Written, plans: [Plan], home: Plan) -> Number fails Prob
     []
   }
 
-  at_home = if written.has_plus { [] } else { readings_at_home(written.digits, plans, home) }
+  at_home = if written.has_plus { [] } else { readings_at_home(written, plans, home) }
   readings = from_abroad + at_home
   if choose(readings, :proper, written) is some(number) { return number }
   if choose(readings, :loose, written) is some(number) { return number }
@@ -32,6 +35,7 @@ pub fn resolve(written: Written, plans: [Plan], home: Plan) -> Number fails Prob
 // Returns what follows the plus sign or the exit prefix, if there is one.
 fn international_digits(written: Written, home: Plan) -> Str? {
   from written
+  claim if result is some(rest) { rest.is_empty() or dials_abroad(written, home, rest.bytes) }
 
   if written.has_plus { written.digits } else { after(home.exit_prefix, written.digits) }
 }
@@ -39,6 +43,7 @@ fn international_digits(written: Written, home: Plan) -> Str? {
 // `digits` is the end of the written digits, from where a country code should start.
 fn readings_from_abroad(digits: Str, written: Written, plans: [Plan]) -> List<Reading> {
   require digits.size <= written.digits.size
+  claim every reading in result { plans.has(reading.plan) and reading.follows_code(digits) }
 
   var readings = List<Reading>()
   for plan in plans {
@@ -60,7 +65,11 @@ fn readings_from_abroad(digits: Str, written: Written, plans: [Plan]) -> List<Re
 }
 
 // A domestic call reaches every region that shares the home's country code.
-fn readings_at_home(digits: Str, plans: [Plan], home: Plan) -> List<Reading> {
+fn readings_at_home(written: Written, plans: [Plan], home: Plan) -> List<Reading> {
+  require not written.has_plus
+  claim every reading in result { reading.is_sound(written, home, plans) }
+
+  digits = written.digits
   var readings = List<Reading>()
   for plan in plans {
     if plan.country_code != home.country_code { continue }
@@ -90,6 +99,11 @@ fn readings_at_home(digits: Str, plans: [Plan], home: Plan) -> List<Reading> {
 // plan has none. Digits that stop partway through it have nothing after it, and so are too short.
 fn after(opening: Str, digits: Str) -> Str? {
   from digits
+  claim if result is some(rest) {
+    rest.is_empty() or digits.bytes == opening.bytes + rest.bytes
+  }
+
+  claim if result is some(rest) { rest.size <= digits.size }
 
   if opening.is_empty() { return none }
   if opening.starts_with(digits) { "" } else { digits.strip_prefix(opening) }
@@ -97,8 +111,12 @@ fn after(opening: Str, digits: Str) -> Str? {
 
 // Returns the one number of this rank that the plans allow, or none if they allow none.
 fn choose(readings: [Reading], rank: Rank, written: Written) -> Number? fails Problem {
+  claim if succeeds and result is some(number) { offers(readings, rank, written, number) }
+
   var allowed = List<Number>()
   for reading in readings {
+    invariant every number in allowed { offers(readings, rank, written, number) }
+
     if reading.rank == rank and reading.plan.allows(reading.national) {
       allowed.push_unique(reading.number(written))
     }
@@ -125,4 +143,24 @@ fn misfit(readings: [Reading]) -> Problem {
 // Whether the national number agrees with some leading digits, as far as it goes.
 fn Reading.starts_well(self) -> Bool {
   @plan.leading_digits.any(it => @national.starts_with(it) or it.starts_with(@national))
+}
+
+spec fn Reading.follows_code(self, digits: Str) -> Bool {
+  code = @plan.country_code.bytes
+  @national.size == 0
+    or digits.bytes == code + @national.bytes
+    or digits.bytes == code + (@plan.domestic_prefix.bytes + @national.bytes)
+}
+
+spec fn Reading.is_sound(self, written: Written, home: Plan, plans: [Plan]) -> Bool {
+  plans.has(@plan) and (@national.size == 0 or spells(written, home, @plan, @national.bytes))
+}
+
+spec fn offers(readings: [Reading], rank: Rank, written: Written, number: Number) -> Bool {
+  number.extension == written.extension and any reading in readings {
+    reading.rank == rank
+      and reading.plan.country_code == number.country_code
+      and reading.national == number.national
+      and is_valid(number.national.bytes, reading.plan)
+  }
 }

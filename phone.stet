@@ -8,7 +8,8 @@ must not panic
 import ./dialing
 import ./numbers
 import ./plans { check }
-import ./written
+import ./rules { can_mean }
+import ./written { scan }
 
 pub type Plan = plans.Plan
 pub type PlanError = plans.PlanError
@@ -20,6 +21,10 @@ pub type Reader { plans: List<Plan>, home: Plan }
 
 // `home` is the region of one of the plans.
 pub fn Reader.new(plans: [Plan], home: Str) -> Reader fails PlanError {
+  claim if succeeds {
+    result.plans == plans and plans.has(result.home) and result.home.region == home
+  }
+
   check(plans)
   home_plan = plans.first_where(plan => plan.region == home) else fail :unknown_home(home)
   Reader { plans, home: home_plan }
@@ -27,7 +32,10 @@ pub fn Reader.new(plans: [Plan], home: Str) -> Reader fails PlanError {
 
 // Returns the one number that the text can mean, or fails and says why there isn't just one.
 pub fn Reader.parse(self, text: Str) -> Number fails Problem {
-  dialing.resolve(written.scan(text), @plans, @home)
+  // The number is valid, and only dialing instructions were taken off it.
+  claim if succeeds { can_mean(scan(text), @home, @plans, result) }
+
+  dialing.resolve(scan(text), @plans, @home)
 }
 
 // Returns the regions that a number belongs to, in the order of their plans. Where several plans

@@ -49,7 +49,9 @@ PlanError is Shown {
 
 // Whether a national number, with no prefixes, is valid in this region.
 pub fn Plan.allows(self, national: Str) -> Bool {
-  @lengths.has(national.size) and @leading_digits.any(leading => national.starts_with(leading))
+  not national.is_empty()
+    and @lengths.has(national.size)
+    and @leading_digits.any(leading => national.starts_with(leading))
 }
 
 // The size of the longest leading digits that a national number starts with, or 0 if there are

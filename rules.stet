@@ -1,0 +1,55 @@
+// The terms that the claims use. They say how a number is written out, where the code says how to
+// take one apart, and they call none of that code.
+
+import ./numbers { Number }
+import ./plans { Plan }
+import ./written { Written }
+
+pub spec fn is_valid(national: [u8], plan: Plan) -> Bool {
+  national.size > 0
+    and plan.lengths.has(national.size)
+    and any leading in plan.leading_digits { leading.bytes.is_prefix_of(national) }
+}
+
+// Whether the digits are a correct way to dial a national number of this plan from home.
+pub spec fn spells_properly(written: Written, home: Plan, plan: Plan, national: [u8]) -> Bool {
+  digits = written.digits.bytes
+  goes_abroad = home.exit_prefix.size > 0 and home.exit_prefix.bytes.is_prefix_of(digits)
+  is_domestic = digits == home.domestic_prefix.bytes + national and not goes_abroad
+  lacks_prefix = digits == national and home.domestic_prefix.size > 0
+  dials_abroad(written, home, plan.country_code.bytes + national)
+    or (is_local(written, home, plan) and (is_domestic or lacks_prefix))
+}
+
+// Whether the digits are any way that's accepted to write it. They're always the whole national
+// number, after nothing but a country code and prefixes from the plans.
+pub spec fn spells(written: Written, home: Plan, plan: Plan, national: [u8]) -> Bool {
+  coded = plan.country_code.bytes + national
+  coded_with_prefix = plan.country_code.bytes + (plan.domestic_prefix.bytes + national)
+  lacks_plus = written.digits.bytes == coded or written.digits.bytes == coded_with_prefix
+  spells_properly(written, home, plan, national)
+    or dials_abroad(written, home, coded_with_prefix)
+    or (is_local(written, home, plan) and lacks_plus)
+}
+
+// Whether it's a plus sign or the exit prefix, and then `rest`.
+pub spec fn dials_abroad(written: Written, home: Plan, rest: [u8]) -> Bool {
+  if written.has_plus {
+    written.digits.bytes == rest
+  } else {
+    home.exit_prefix.size > 0 and written.digits.bytes == home.exit_prefix.bytes + rest
+  }
+}
+
+pub spec fn is_local(written: Written, home: Plan, plan: Plan) -> Bool {
+  not written.has_plus and plan.country_code == home.country_code
+}
+
+// Whether a number is valid, and is one that the writer could have meant.
+pub spec fn can_mean(written: Written, home: Plan, plans: [Plan], number: Number) -> Bool {
+  number.extension == written.extension and any plan in plans {
+    plan.country_code == number.country_code
+      and is_valid(number.national.bytes, plan)
+      and spells(written, home, plan, number.national.bytes)
+  }
+}
