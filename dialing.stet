@@ -3,7 +3,10 @@
 
 import ./numbers { Number, Problem }
 import ./plans { Plan }
-import ./rules { can_mean, dials_abroad, is_local, is_valid, spells, spells_properly }
+import ./rules {
+  can_mean, is_dialed, have_clear_codes, are_choices, dials_abroad, dials_at_home, is_valid, spells,
+  spells_properly,
+}
 import ./written { Span, Written }
 
 // One way to split the digits. The plan may or may not allow the national number that's left.
@@ -14,7 +17,14 @@ type Reading { plan: read Plan, national: Str, rank: Rank }
 type Rank = proper | loose
 
 pub fn resolve(written: Written, plans: [Plan], home: Plan) -> Number fails Problem {
+  proved require have_clear_codes(plans)
   claim if succeeds { can_mean(written, home, plans, result) }
+  claim if fails :ambiguous(choices) { are_choices(written, home, plans, choices) }
+  claim every number: Number {
+    if is_dialed(written, home, plans, number) {
+      if succeeds { result == number } else { fails :ambiguous(choices) and choices.has(number) }
+    }
+  }
 
   international = international_digits(written, home)
   from_abroad = if international is some(digits) {
@@ -36,6 +46,9 @@ pub fn resolve(written: Written, plans: [Plan], home: Plan) -> Number fails Prob
 fn international_digits(written: Written, home: Plan) -> Str? {
   from written
   claim if result is some(rest) { rest.is_empty() or dials_abroad(written, home, rest.bytes) }
+  claim every rest: List<u8> {
+    if dials_abroad(written, home, rest) { result is some(found) and found.bytes == rest }
+  }
 
   if written.has_plus { written.digits } else { after(home.exit_prefix, written.digits) }
 }
@@ -44,6 +57,13 @@ fn international_digits(written: Written, home: Plan) -> Str? {
 fn readings_from_abroad(digits: Str, written: Written, plans: [Plan]) -> List<Reading> {
   require digits.size <= written.digits.size
   claim every reading in result { plans.has(reading.plan) and reading.follows_code(digits) }
+  claim every plan in plans {
+    every national: Text {
+      if plan.country_code.size > 0 and digits.bytes == plan.country_code.bytes + national.bytes {
+        lists(result, plan, national)
+      }
+    }
+  }
 
   var readings = List<Reading>()
   for plan in plans {
@@ -68,6 +88,11 @@ fn readings_from_abroad(digits: Str, written: Written, plans: [Plan]) -> List<Re
 fn readings_at_home(written: Written, plans: [Plan], home: Plan) -> List<Reading> {
   require not written.has_plus
   claim every reading in result { reading.is_sound(written, home, plans) }
+  claim every plan in plans {
+    every national: Text {
+      if dials_at_home(written, home, plan, national.bytes) { lists(result, plan, national) }
+    }
+  }
 
   digits = written.digits
   var readings = List<Reading>()
@@ -104,6 +129,9 @@ fn after(opening: Str, digits: Str) -> Str? {
   }
 
   claim if result is some(rest) { rest.size <= digits.size }
+  claim every rest: Text {
+    if opening.size > 0 and digits.bytes == opening.bytes + rest.bytes { result == rest[..] }
+  }
 
   if opening.is_empty() { return none }
   if opening.starts_with(digits) { "" } else { digits.strip_prefix(opening) }
@@ -112,6 +140,18 @@ fn after(opening: Str, digits: Str) -> Str? {
 // Returns the one number of this rank that the plans allow, or none if they allow none.
 fn choose(readings: [Reading], rank: Rank, written: Written) -> Number? fails Problem {
   claim if succeeds and result is some(number) { offers(readings, rank, written, number) }
+  claim if fails {
+    fails :ambiguous(choices)
+      and choices.size >= 2
+      and choices[0] != choices[1]
+      and every number in choices { offers(readings, rank, written, number) }
+  }
+
+  claim every number: Number {
+    if offers(readings, rank, written, number) {
+      if succeeds { result == number } else { fails :ambiguous(choices) and choices.has(number) }
+    }
+  }
 
   var allowed = List<Number>()
   for reading in readings {
@@ -162,5 +202,11 @@ spec fn offers(readings: [Reading], rank: Rank, written: Written, number: Number
       and reading.plan.country_code == number.country_code
       and reading.national == number.national
       and is_valid(number.national.bytes, reading.plan)
+  }
+}
+
+spec fn lists(readings: [Reading], plan: Plan, national: Str) -> Bool {
+  any reading in readings {
+    reading.rank == :proper and reading.plan == plan and reading.national == national
   }
 }

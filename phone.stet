@@ -8,7 +8,7 @@ must not panic
 import ./dialing
 import ./numbers
 import ./plans { check }
-import ./rules { can_mean }
+import ./rules { are_choices, can_mean, have_clear_codes, is_dialed }
 import ./written { scan }
 
 pub type Plan = plans.Plan
@@ -18,6 +18,7 @@ pub type Problem = numbers.Problem
 
 // Reads the numbers that people write in one home region.
 pub type Reader { plans: List<Plan>, home: Plan }
+  claim have_clear_codes(@plans)
 
 // `home` is the region of one of the plans.
 pub fn Reader.new(plans: [Plan], home: Str) -> Reader fails PlanError {
@@ -35,6 +36,17 @@ pub fn Reader.parse(self, text: Str) -> Number fails Problem {
   // The number is valid, and only dialing instructions were taken off it.
   claim if succeeds { can_mean(scan(text), @home, @plans, result) }
 
+  // A number that's dialed correctly is never refused, and never taken for another.
+  claim every number: Number {
+    if scan(text) returns written and is_dialed(written, @home, @plans, number) {
+      if succeeds { result == number } else { fails :ambiguous(choices) and choices.has(number) }
+    }
+  }
+
+  claim if fails :ambiguous(choices) {
+    scan(text) returns written and are_choices(written, @home, @plans, choices)
+  }
+
   dialing.resolve(scan(text), @plans, @home)
 }
 
@@ -45,4 +57,11 @@ pub fn Reader.regions(self, number: Number) -> List<Text> {
     @plans.filter(it => it.country_code == number.country_code and it.allows(number.national))
   longest = owners.map(plan => plan.leading_size(number.national)).max() else return []
   owners.filter(plan => plan.leading_size(number.national) == longest).map(plan => plan.region)
+}
+
+// Two correct spellings of a number give equal values, even to readers with different homes.
+pub proof fn spellings_agree(a: Reader, a_text: Str, b: Reader, b_text: Str, number: Number) {
+  require scan(a_text) returns written and is_dialed(written, a.home, a.plans, number)
+  require scan(b_text) returns written and is_dialed(written, b.home, b.plans, number)
+  claim if a.parse(a_text) returns first and b.parse(b_text) returns second { first == second }
 }

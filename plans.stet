@@ -1,6 +1,7 @@
 // Numbering plans, and the checks that a list of them has to pass before it's used.
 
 import json { Json }
+import ./rules { have_clear_codes }
 
 // How one region's numbers are dialed. Digits are held as text, since their opening zeros matter.
 pub data Plan {
@@ -68,6 +69,8 @@ pub fn Plan.is_exit(self, digits: Str) -> Bool {
 
 // Fails with the first fault in the plans, if they have one.
 pub fn check(plans: [Plan]) fails PlanError {
+  claim if succeeds { have_clear_codes(plans) }
+
   for at, plan in plans {
     plan.check_fields()
     if plans[..at].any(earlier => earlier.region == plan.region) {

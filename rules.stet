@@ -5,6 +5,17 @@ import ./numbers { Number }
 import ./plans { Plan }
 import ./written { Written }
 
+// No country code is empty, or is the start of another.
+pub spec fn have_clear_codes(plans: [Plan]) -> Bool {
+  every plan in plans {
+    plan.country_code.size > 0 and every other in plans {
+      if other.country_code.bytes.is_prefix_of(plan.country_code.bytes) {
+        other.country_code == plan.country_code
+      }
+    }
+  }
+}
+
 pub spec fn is_valid(national: [u8], plan: Plan) -> Bool {
   national.size > 0
     and plan.lengths.has(national.size)
@@ -13,12 +24,16 @@ pub spec fn is_valid(national: [u8], plan: Plan) -> Bool {
 
 // Whether the digits are a correct way to dial a national number of this plan from home.
 pub spec fn spells_properly(written: Written, home: Plan, plan: Plan, national: [u8]) -> Bool {
+  dials_abroad(written, home, plan.country_code.bytes + national)
+    or dials_at_home(written, home, plan, national)
+}
+
+pub spec fn dials_at_home(written: Written, home: Plan, plan: Plan, national: [u8]) -> Bool {
   digits = written.digits.bytes
   goes_abroad = home.exit_prefix.size > 0 and home.exit_prefix.bytes.is_prefix_of(digits)
   is_domestic = digits == home.domestic_prefix.bytes + national and not goes_abroad
   lacks_prefix = digits == national and home.domestic_prefix.size > 0
-  dials_abroad(written, home, plan.country_code.bytes + national)
-    or (is_local(written, home, plan) and (is_domestic or lacks_prefix))
+  is_local(written, home, plan) and (is_domestic or lacks_prefix)
 }
 
 // Whether the digits are any way that's accepted to write it. They're always the whole national
@@ -52,4 +67,20 @@ pub spec fn can_mean(written: Written, home: Plan, plans: [Plan], number: Number
       and is_valid(number.national.bytes, plan)
       and spells(written, home, plan, number.national.bytes)
   }
+}
+
+// Whether a number is valid, and is written in one of the correct ways to dial it.
+pub spec fn is_dialed(written: Written, home: Plan, plans: [Plan], number: Number) -> Bool {
+  number.extension == written.extension and any plan in plans {
+    plan.country_code == number.country_code
+      and is_valid(number.national.bytes, plan)
+      and spells_properly(written, home, plan, number.national.bytes)
+  }
+}
+
+// Whether there's a real choice to make, among numbers that the writer could have meant.
+pub spec fn are_choices(written: Written, home: Plan, plans: [Plan], choices: [Number]) -> Bool {
+  choices.size >= 2
+    and choices[0] != choices[1]
+    and every number in choices { can_mean(written, home, plans, number) }
 }
