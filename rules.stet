@@ -1,6 +1,7 @@
 // The terms that the claims use. They say how a number is written out, where the code says how to
 // take one apart, and they call none of that code.
 
+import unicode
 import ./numbers { Number }
 import ./plans { Plan }
 import ./written { Written }
@@ -83,4 +84,17 @@ pub spec fn are_choices(written: Written, home: Plan, plans: [Plan], choices: [N
   choices.size >= 2
     and choices[0] != choices[1]
     and every number in choices { can_mean(written, home, plans, number) }
+}
+
+// The digits among some characters, in ASCII.
+pub spec fn digits_of(chars: [Char]) -> [u8] {
+  chars.filter_map(c => if unicode.digit_value(c) is some(value) {
+    some(u8(0x30 + value))
+  } else {
+    none
+  })
+}
+
+pub spec fn could_start_extension(c: Char) -> Bool {
+  c is 'a'..='z' | 'A'..='Z' | '#' | '*' | '~' | ',' | ';'
 }

@@ -3,6 +3,7 @@
 
 import unicode
 import ./numbers { Problem }
+import ./rules { could_start_extension, digits_of }
 
 pub data Written {
   has_plus: Bool,
@@ -22,6 +23,24 @@ type Mark = digit | plus | open | close | spacer | other
 const extension_labels: List<Text> = ["x", "ext", "extn", "extension", "#"]
 
 pub fn scan(text: Str) -> Written fails Problem {
+  spec all = without_scheme(text).char_list()
+
+  // Every digit ends up in the main part or the extension, once and in order.
+  claim if succeeds {
+    if result.extension is some(extension) {
+      extension.size > 0 and result.digits.bytes + extension.bytes == digits_of(all)
+    } else {
+      result.digits.bytes == digits_of(all)
+    }
+  }
+
+  // The main part has no digit from after a label.
+  claim if succeeds {
+    every at, c in all {
+      if could_start_extension(c) { result.digits.size <= digits_of(all[..at]).size }
+    }
+  }
+
   // The main part ends at anything unfamiliar, so even a label that isn't known here keeps an
   // extension's digits out of it.
   chars = without_scheme(text).char_list()
@@ -45,6 +64,7 @@ pub fn scan(text: Str) -> Written fails Problem {
 // Reads all that follows the main part, which has to be a label and then one run of digits.
 fn extension_in(tail: [Char]) -> Text fails Problem {
   require not tail.is_empty()
+  claim if succeeds { result.size > 0 and result.bytes == digits_of(tail) }
 
   start = tail.find_where(c => mark(c) is :digit) else tail.size
   if not is_extension_label(tail[..start]) { fail :unexpected(tail[0]) }
@@ -88,8 +108,12 @@ fn has_plus(chars: [Char]) -> Bool fails Problem {
 }
 
 fn digits_in(chars: [Char]) -> Text {
+  claim result.bytes == digits_of(chars)
+
   var digits = ""
-  for c in chars {
+  for at, c in chars {
+    invariant digits.bytes == digits_of(chars[..at])
+
     if ascii_digit(c) is some(digit) { digits.push(digit) }
   }
 
@@ -117,17 +141,20 @@ fn bracketed_in(chars: [Char]) -> List<Span> {
 fn ascii_digit(c: Char) -> Ascii? { u8(0x30 + try unicode.digit_value(c)) }
 
 fn mark(c: Char) -> Mark {
+  if ascii_digit(c) is not none { return :digit }
   match c {
     '+' | '＋' => :plus
     '(' | '[' | '（' => :open
     ')' | ']' | '）' => :close
-    else => if unicode.is_digit(c) { :digit } else if is_spacer(c) { :spacer } else { :other }
+    else => if is_spacer(c) { :spacer } else { :other }
   }
 }
 
-// Text that's copied from a phone or a web page often has invisible marks and unusual dashes.
 fn is_spacer(c: Char) -> Bool {
-  c is '.' | '/' | '·' | '−' | '．' | '\u{ff0f}' | 'ー'
+  if Int(c) < 0x80 { return c is '-' | '.' | '/' or c.is_space() }
+
+  // Text that's copied from a phone or a web page often has invisible marks and unusual dashes.
+  c is '·' | '−' | '．' | '\u{ff0f}' | 'ー'
     or c.is_space()
     or unicode.category(c) is :dash_punctuation
     or unicode.is_default_ignorable(c)
