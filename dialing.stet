@@ -4,8 +4,8 @@
 import ./numbers { Number, Problem }
 import ./plans { Plan }
 import ./rules {
-  can_mean, is_dialed, have_clear_codes, are_choices, dials_abroad, dials_at_home, is_valid, spells,
-  spells_properly,
+  can_mean, is_dialed, is_plainly_international, have_clear_codes, are_choices, dials_abroad,
+  dials_at_home, is_valid, spells, spells_properly,
 }
 import ./written { Span, Written }
 
@@ -20,6 +20,10 @@ pub fn resolve(written: Written, plans: [Plan], home: Plan) -> Number fails Prob
   proved require have_clear_codes(plans)
   claim if succeeds { can_mean(written, home, plans, result) }
   claim if fails :ambiguous(choices) { are_choices(written, home, plans, choices) }
+  claim every number: Number {
+    if is_plainly_international(written) and is_dialed(written, home, plans, number) { succeeds }
+  }
+
   claim every number: Number {
     if is_dialed(written, home, plans, number) {
       if succeeds { result == number } else { fails :ambiguous(choices) and choices.has(number) }
@@ -57,6 +61,12 @@ fn international_digits(written: Written, home: Plan) -> Str? {
 fn readings_from_abroad(digits: Str, written: Written, plans: [Plan]) -> List<Reading> {
   require digits.size <= written.digits.size
   claim every reading in result { plans.has(reading.plan) and reading.follows_code(digits) }
+  claim every reading in result {
+    if written.bracketed.is_empty() and reading.rank == :proper and reading.national.size > 0 {
+      digits.bytes == reading.plan.country_code.bytes + reading.national.bytes
+    }
+  }
+
   claim every plan in plans {
     every national: Text {
       if plan.country_code.size > 0 and digits.bytes == plan.country_code.bytes + national.bytes {

@@ -8,7 +8,7 @@ must not panic
 import ./dialing
 import ./numbers
 import ./plans { check }
-import ./rules { are_choices, can_mean, have_clear_codes, is_dialed }
+import ./rules { are_choices, can_mean, have_clear_codes, is_dialed, is_plainly_international }
 import ./written { scan }
 
 pub type Plan = plans.Plan
@@ -40,6 +40,15 @@ pub fn Reader.parse(self, text: Str) -> Number fails Problem {
   claim every number: Number {
     if scan(text) returns written and is_dialed(written, @home, @plans, number) {
       if succeeds { result == number } else { fails :ambiguous(choices) and choices.has(number) }
+    }
+  }
+
+  // Whatever the plans are, each valid number has a spelling that isn't ambiguous.
+  claim every number: Number {
+    if scan(text) returns written
+        and is_plainly_international(written)
+        and is_dialed(written, @home, @plans, number) {
+      succeeds
     }
   }
 

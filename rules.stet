@@ -57,6 +57,10 @@ pub spec fn dials_abroad(written: Written, home: Plan, rest: [u8]) -> Bool {
   }
 }
 
+pub spec fn is_plainly_international(written: Written) -> Bool {
+  written.has_plus and written.bracketed.is_empty()
+}
+
 pub spec fn is_local(written: Written, home: Plan, plan: Plan) -> Bool {
   not written.has_plus and plan.country_code == home.country_code
 }
