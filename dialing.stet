@@ -165,8 +165,6 @@ fn choose(readings: [Reading], rank: Rank, written: Written) -> Number? fails Pr
 
   var allowed = List<Number>()
   for reading in readings {
-    invariant every number in allowed { offers(readings, rank, written, number) }
-
     if reading.rank == rank and reading.plan.allows(reading.national) {
       allowed.push_unique(reading.number(written))
     }

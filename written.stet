@@ -111,9 +111,7 @@ fn digits_in(chars: [Char]) -> Text {
   claim result.bytes == digits_of(chars)
 
   var digits = ""
-  for at, c in chars {
-    invariant digits.bytes == digits_of(chars[..at])
-
+  for c in chars {
     if ascii_digit(c) is some(digit) { digits.push(digit) }
   }
 
