@@ -4,8 +4,8 @@
 import ./numbers { Number, Problem }
 import ./plans { Plan }
 import ./rules {
-  can_mean, is_dialed, is_plainly_international, have_clear_codes, are_choices, dials_abroad,
-  dials_at_home, is_valid, spells, spells_properly,
+  are_choices, can_mean, dials_abroad, dials_at_home, have_clear_codes, is_dialed,
+  is_plainly_international, is_valid, spells,
 }
 import ./written { Span, Written }
 
@@ -193,6 +193,9 @@ fn Reading.starts_well(self) -> Bool {
   @plan.leading_digits.any(it => @national.starts_with(it) or it.starts_with(@national))
 }
 
+// The claims above use these terms. A reading with no national number comes from digits that were
+// cut off, and no plan allows it.
+
 spec fn Reading.follows_code(self, digits: Str) -> Bool {
   code = @plan.country_code.bytes
   @national.size == 0
@@ -204,6 +207,7 @@ spec fn Reading.is_sound(self, written: Written, home: Plan, plans: [Plan]) -> B
   plans.has(@plan) and (@national.size == 0 or spells(written, home, @plan, @national.bytes))
 }
 
+// Whether a valid reading of this rank gives the number.
 spec fn offers(readings: [Reading], rank: Rank, written: Written, number: Number) -> Bool {
   number.extension == written.extension and any reading in readings {
     reading.rank == rank
@@ -213,6 +217,7 @@ spec fn offers(readings: [Reading], rank: Rank, written: Written, number: Number
   }
 }
 
+// Whether the readings include this one, as a proper one.
 spec fn lists(readings: [Reading], plan: Plan, national: Str) -> Bool {
   any reading in readings {
     reading.rank == :proper and reading.plan == plan and reading.national == national

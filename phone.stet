@@ -64,7 +64,7 @@ pub fn Reader.parse(self, text: Str) -> Number fails Problem {
 pub fn Reader.regions(self, number: Number) -> List<Text> {
   owners =
     @plans.filter(it => it.country_code == number.country_code and it.allows(number.national))
-  longest = owners.map(plan => plan.leading_size(number.national)).max() else return []
+  longest = owners.filter_map(plan => plan.leading_size(number.national)).max() else return []
   owners.filter(plan => plan.leading_size(number.national) == longest).map(plan => plan.region)
 }
 

@@ -49,26 +49,25 @@ PlanError is Shown {
 }
 
 // Whether a national number, with no prefixes, is valid in this region.
-pub fn Plan.allows(self, national: Str) -> Bool {
+internal fn Plan.allows(self, national: Str) -> Bool {
   not national.is_empty()
     and @lengths.has(national.size)
     and @leading_digits.any(leading => national.starts_with(leading))
 }
 
-// The size of the longest leading digits that a national number starts with, or 0 if there are
-// none.
-pub fn Plan.leading_size(self, national: Str) -> Int {
-  @leading_digits.map(leading => if national.starts_with(leading) { leading.size } else { 0 }).max()
-    else 0
+// The size of the longest leading digits that a national number starts with, if it has any.
+internal fn Plan.leading_size(self, national: Str) -> Int? {
+  matches = @leading_digits.filter(leading => national.starts_with(leading))
+  matches.map(leading => leading.size).max()
 }
 
 // Whether someone in this region who dials these digits is calling abroad.
-pub fn Plan.is_exit(self, digits: Str) -> Bool {
+internal fn Plan.is_exit(self, digits: Str) -> Bool {
   not @exit_prefix.is_empty() and digits.starts_with(@exit_prefix)
 }
 
 // Fails with the first fault in the plans, if they have one.
-pub fn check(plans: [Plan]) fails PlanError {
+internal fn check(plans: [Plan]) fails PlanError {
   claim if succeeds { have_clear_codes(plans) }
 
   for at, plan in plans {
