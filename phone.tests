@@ -133,6 +133,24 @@ test "a domestic number that starts like the home's country code keeps those dig
   expect read_in("IT", "393 123 4567") == "+393931234567"
 }
 
+test "digits that lost either a plus sign or a domestic prefix are ambiguous" {
+  expect choices_in("DE", "49 171 1234567").sorted() == ["+491711234567", "+49491711234567"]
+  expect choices_in("DE", "49 (0)30 123456").sorted() == ["+4930123456", "+4949030123456"]
+  expect choices_in("DE", "4930123456 x12").sorted()
+    == ["+4930123456;ext=12", "+494930123456;ext=12"]
+}
+
+test "a plus sign or a prefix says whether the opening digits are the country code" {
+  text = each("+49 171 1234567", "0049 171 1234567", "0171 1234567", "171 1234567")
+  expect read_in("DE", text) == "+491711234567"
+  expect read_in("DE", "0491 123456") == "+49491123456"
+}
+
+test "digits that start with the home's country code are read if only one length fits" {
+  expect read_in("DE", "49 89 1234567890") == "+49891234567890"
+  expect read_in("DE", "491234") == "+49491234"
+}
+
 test "an extension is part of the value" {
   reader = Reader.new(world, "GB")
   number = Number { country_code: "44", national: "2079460958", extension: "12" }

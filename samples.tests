@@ -63,4 +63,23 @@ pub const niue = Plan {
   lengths: [4, 7],
 }
 
-pub const world: List<Plan> = [britain, united_states, canada, italy, russia, belarus, niue]
+// Its lengths vary so widely that a number with the country code in front is often valid too.
+pub const germany = Plan {
+  region: "DE",
+  country_code: "49",
+  exit_prefix: "00",
+  domestic_prefix: "0",
+  leading_digits: ["1", "2", "3", "4", "5", "6", "7", "8", "9"],
+  lengths: [6, 7, 8, 9, 10, 11, 12, 13],
+}
+
+pub const world: List<Plan> = [
+  britain,
+  united_states,
+  canada,
+  italy,
+  russia,
+  belarus,
+  niue,
+  germany,
+]
