@@ -8,7 +8,10 @@ must not panic
 import ./dialing
 import ./numbers
 import ./plans { check }
-import ./rules { are_choices, can_mean, have_clear_codes, is_dialed, is_plainly_international }
+import ./rules {
+  are_choices, can_mean, have_clear_codes, is_dialed, is_plainly_international, lost_its_plus,
+  lost_its_prefix,
+}
 import ./written { scan }
 
 pub type Plan = plans.Plan
@@ -40,6 +43,18 @@ pub fn Reader.parse(self, text: Str) -> Number fails Problem {
   claim every number: Number {
     if scan(text) returns written and is_dialed(written, @home, @plans, number) {
       if succeeds { result == number } else { fails :ambiguous(choices) and choices.has(number) }
+    }
+  }
+
+  // If the text is one number that lost its plus sign, and another that lost its domestic prefix,
+  // both are shown and neither is picked.
+  claim every one: Number {
+    every other: Number {
+      if scan(text) returns written
+          and lost_its_plus(written, @home, @plans, one)
+          and lost_its_prefix(written, @home, @plans, other) {
+        fails :ambiguous(choices) and choices.has(one) and choices.has(other)
+      }
     }
   }
 

@@ -33,19 +33,31 @@ pub spec fn dials_at_home(written: Written, home: Plan, plan: Plan, national: [u
   digits = written.digits.bytes
   goes_abroad = home.exit_prefix.size > 0 and home.exit_prefix.bytes.is_prefix_of(digits)
   is_domestic = digits == home.domestic_prefix.bytes + national and not goes_abroad
-  lacks_prefix = digits == national and home.domestic_prefix.size > 0
-  is_local(written, home, plan) and (is_domestic or lacks_prefix)
+  (is_local(written, home, plan) and is_domestic) or lacks_prefix(written, home, plan, national)
+}
+
+// Whether the digits are the national number alone, in a home that has a domestic prefix.
+pub spec fn lacks_prefix(written: Written, home: Plan, plan: Plan, national: [u8]) -> Bool {
+  is_local(written, home, plan)
+    and home.domestic_prefix.size > 0
+    and written.digits.bytes == national
+}
+
+// Whether the digits are the home's country code, perhaps a domestic prefix, and the number.
+pub spec fn lacks_plus(written: Written, home: Plan, plan: Plan, national: [u8]) -> Bool {
+  coded = plan.country_code.bytes + national
+  coded_with_prefix = plan.country_code.bytes + (plan.domestic_prefix.bytes + national)
+  is_local(written, home, plan)
+    and (written.digits.bytes == coded or written.digits.bytes == coded_with_prefix)
 }
 
 // Whether the digits are any way that's accepted to write it. They're always the whole national
 // number, after nothing but a country code and prefixes from the plans.
 pub spec fn spells(written: Written, home: Plan, plan: Plan, national: [u8]) -> Bool {
-  coded = plan.country_code.bytes + national
   coded_with_prefix = plan.country_code.bytes + (plan.domestic_prefix.bytes + national)
-  lacks_plus = written.digits.bytes == coded or written.digits.bytes == coded_with_prefix
   spells_properly(written, home, plan, national)
     or dials_abroad(written, home, coded_with_prefix)
-    or (is_local(written, home, plan) and lacks_plus)
+    or lacks_plus(written, home, plan, national)
 }
 
 // Whether it's a plus sign or the exit prefix, and then `rest`.
@@ -80,6 +92,24 @@ pub spec fn is_dialed(written: Written, home: Plan, plans: [Plan], number: Numbe
     plan.country_code == number.country_code
       and is_valid(number.national.bytes, plan)
       and spells_properly(written, home, plan, number.national.bytes)
+  }
+}
+
+// Whether a number is valid, and is written without the domestic prefix that the home has.
+pub spec fn lost_its_prefix(written: Written, home: Plan, plans: [Plan], number: Number) -> Bool {
+  number.extension == written.extension and any plan in plans {
+    plan.country_code == number.country_code
+      and is_valid(number.national.bytes, plan)
+      and lacks_prefix(written, home, plan, number.national.bytes)
+  }
+}
+
+// Whether a number is valid, and is written with the home's country code but no plus sign.
+pub spec fn lost_its_plus(written: Written, home: Plan, plans: [Plan], number: Number) -> Bool {
+  number.extension == written.extension and any plan in plans {
+    plan.country_code == number.country_code
+      and is_valid(number.national.bytes, plan)
+      and lacks_plus(written, home, plan, number.national.bytes)
   }
 }
 

@@ -8,7 +8,14 @@ const longest_text = 6
 
 // The numbers that each text is a spelling of.
 type Spellings = Map<Text, Set<Number>>
-type Model { proper: Spellings = Map(), loose: Spellings = Map() }
+
+type Model {
+  proper: Spellings = Map(),
+  loose: Spellings = Map(),
+  // The proper spellings that lack a domestic prefix, and the loose ones that lack a plus sign.
+  lost_prefix: Set<Text> = Set(),
+  lost_plus: Spellings = Map(),
+}
 
 fn digit_strings(max_size: Int) -> List<Text> {
   if max_size == 0 { return [""] }
@@ -34,6 +41,7 @@ fn model_of(plans: [Plan], home: Plan) -> Model {
 
 fn Model.add(edit self, plan: Plan, national: Str, home: Plan) {
   code = plan.country_code
+  number = Number { country_code: code, national }
   var proper: List<Text> = ["+{code}"], loose: List<Text> = ["+{code}{plan.domestic_prefix}"]
   has_exit = home.exit_prefix != ""
   if has_exit {
@@ -44,11 +52,17 @@ fn Model.add(edit self, plan: Plan, national: Str, home: Plan) {
   if code == home.country_code {
     goes_abroad = has_exit and "{home.domestic_prefix}{national}".starts_with(home.exit_prefix)
     if not goes_abroad { proper.push(home.domestic_prefix) }
-    if home.domestic_prefix != "" { proper.push("") }
-    loose.append([code, "{code}{plan.domestic_prefix}"])
+    if home.domestic_prefix != "" {
+      proper.push("")
+      @lost_prefix.add(national)
+    }
+
+    for opening in [code, "{code}{plan.domestic_prefix}"] {
+      loose.push(opening)
+      @lost_plus.get_or_insert("{opening}{national}", Set()).add(number)
+    }
   }
 
-  number = Number { country_code: code, national }
   for opening in proper {
     @proper.get_or_insert("{opening}{national}", Set()).add(number)
   }
@@ -59,7 +73,14 @@ fn Model.add(edit self, plan: Plan, national: Str, home: Plan) {
 }
 
 fn Model.meanings(self, text: Str) -> Set<Number> {
-  if @proper.get(text) is some(numbers) { return numbers }
+  if @proper.get(text) is some(numbers) {
+    if @lost_prefix.has(text) and @lost_plus.get(text) is some(rivals) {
+      return numbers.union(rivals)
+    }
+
+    return numbers
+  }
+
   if @loose.get(text) is some(numbers) { return numbers }
   Set()
 }
