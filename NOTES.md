@@ -1,16 +1,10 @@
 # Notes
 
 ## Open questions
-- SPEC.md names three refusals: too short, too long and ambiguous. Some input is none of these, such
-  as an unknown country code or a stray word. It gets a refusal of its own, so that nobody is told
-  to add or drop digits when that wouldn't help.
-- Is a number's "country" its calling code or its region? Here it's the code, since +1 800 numbers
-  belong to both the US and Canada, and their spellings have to be equal in either home.
-- May a domestic number leave its prefix off? A plan can't say, so it always may. Where lengths vary
-  widely, a local number with no area code can then pass for a national one.
-- Should digits that are valid at home be ambiguous if they also start with the home's country code?
-  Here they aren't, or ordinary Italian mobiles such as 393 123 4567 would be refused. The cost is
-  that 39 06 123 4567, with its plus sign lost, is read as a domestic number if the plan allows one.
+- Should a foreign number that lost its plus sign be a choice too? Here it isn't, since only the
+  home's country code is looked for. So in Germany, 44 20 7946 0958 is read as +49442079460958, with
+  no warning. The cost of looking for every code is that 171 12345678, a German mobile that lost its
+  0, would be ambiguous with +1 711 234 5678.
 
 ## Rules that always hold
 1. However I dial a number, at home or from abroad, I get the same value or I'm asked to choose.
@@ -19,8 +13,15 @@
 4. If what I dial could be two different numbers, I'm told so, and neither is picked for me.
 5. I'm never given a number that its country's plan doesn't allow.
 6. Whatever is in a contact list, reading it doesn't crash my program.
+7. If my text is one valid number of my home country that lost its plus sign, and another that lost
+   its domestic prefix, I'm shown both, and neither is picked for me.
+8. A number that I write with its plus sign reads the same in every home.
 
 ## Other rules
+- A domestic prefix may always be left off. Where lengths vary widely, a local number with no area
+  code can then pass for a national one.
+- A number's country is its calling code and not its region, so a +1 800 number is the same in the
+  US and in Canada.
 - Digits that start with the home's exit prefix aren't a domestic call. Where the home has a domestic
   prefix, they may still be a national number that lacks it.
 - A domestic call reaches every region that shares the home's country code.

@@ -60,10 +60,23 @@ fewer numbers are ambiguous.
   can't start with the exit prefix.
 - **Loose spellings,** only if no correct one fits: `+44 020…`, and at home, `44 20…`.
   `+44 (0)20…`, with its brackets, ranks with the correct ones.
+- **A lost plus sign or a lost prefix:** if the home has a domestic prefix, and the digits are a
+  valid national number as they stand, then each valid number that follows the home's country code
+  is a choice too, with or without a domestic prefix after the code. In Germany, `49 171 1234567` is
+  ambiguous between +491711234567 and +49491711234567. Don't rely on the order of the choices.
 - **Punctuation:** spaces, brackets, dots, dashes, slashes, invisible marks and an opening `tel:`.
   Digits can be in any script.
 - **Extensions,** after `x`, `ext`, `extn`, `extension` or `#`, in either case, or directly after
   `,` or `;`.
+
+A lost plus sign can still give another number, with no warning:
+- **Where the home has no domestic prefix,** digits that are valid as they stand are the proper way
+  to dial, and win. In Italy, `393 123 4567` is the mobile +393931234567. So `39 06 123 4567` gives
+  +3939061234567, even if it was once +39 06 123 4567.
+- **If the number is foreign,** since only the home's country code is looked for. In Germany,
+  `44 20 7946 0958` gives +49442079460958.
+- **If the home's country code starts like one of its prefixes,** and the digits aren't valid as
+  they stand, a correct spelling with that prefix wins.
 
 ## What's proved
 For any plans and any text:
@@ -77,10 +90,13 @@ Once the text has been split into a plus sign, digits and an extension:
 - A correct spelling of a valid number gives that number, or is reported as ambiguous with that
   number among the choices. So two correct spellings never give different values, even in different
   homes.
+- If the digits are one valid number with the home's country code and no plus sign, and another that
+  lacks the home's domestic prefix, the text is ambiguous, with both among the choices.
 - With a plus sign and no brackets, a correct spelling always gives that number.
 - An ambiguous number has at least two different choices, and each is a valid reading.
 
 These are only tested: which punctuation, labels and `tel:` links are accepted, finding the plus
-sign and the brackets, when loose spellings and `(0)` apply, which other problem is reported, which
-plans are refused, printing, and `regions`. tests/model.tests compares the reader with a model that
-writes out every spelling of every number, in small generated plans.
+sign and the brackets, when else loose spellings and `(0)` apply, that no choice is listed twice,
+which other problem is reported, which plans are refused, printing, and `regions`. tests/model.tests
+compares the reader with a model that writes out every spelling of every number, in small generated
+plans.

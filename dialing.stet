@@ -5,7 +5,7 @@ import ./numbers { Number, Problem }
 import ./plans { Plan }
 import ./rules {
   are_choices, can_mean, dials_abroad, dials_at_home, have_clear_codes, is_dialed,
-  is_plainly_international, is_valid, spells,
+  is_plainly_international, is_valid, lacks_plus, lost_its_plus, lost_its_prefix, spells,
 }
 import ./written { Span, Written }
 
@@ -27,6 +27,14 @@ pub fn resolve(written: Written, plans: [Plan], home: Plan) -> Number fails Prob
   claim every number: Number {
     if is_dialed(written, home, plans, number) {
       if succeeds { result == number } else { fails :ambiguous(choices) and choices.has(number) }
+    }
+  }
+
+  claim every one: Number {
+    every other: Number {
+      if lost_its_plus(written, home, plans, one) and lost_its_prefix(written, home, plans, other) {
+        fails :ambiguous(choices) and choices.has(one) and choices.has(other)
+      }
     }
   }
 
@@ -104,10 +112,29 @@ fn readings_at_home(written: Written, plans: [Plan], home: Plan) -> List<Reading
     }
   }
 
+  claim if any number: Number { lost_its_prefix(written, home, plans, number) } {
+    every plan in plans {
+      every national: Text {
+        if plan.country_code.size > 0 and lacks_plus(written, home, plan, national.bytes) {
+          lists(result, plan, national)
+        }
+      }
+    }
+  }
+
   digits = written.digits
-  var readings = List<Reading>()
-  for plan in plans {
+  var readings = List<Reading>(), is_valid_as_is = false
+  for at, plan in plans {
+    invariant every done in plans[..at] {
+      every national: Text {
+        if done.country_code.size > 0 and lacks_plus(written, home, done, national.bytes) {
+          any reading in readings { reading.plan == done and reading.national == national }
+        }
+      }
+    }
+
     if plan.country_code != home.country_code { continue }
+    if plan.allows(digits) { is_valid_as_is = true }
 
     // The exchange would send a call that starts with the exit prefix abroad.
     stays_home = not home.is_exit(digits)
@@ -125,6 +152,12 @@ fn readings_at_home(written: Written, plans: [Plan], home: Plan) -> List<Reading
     readings.push(Reading { plan, national: after_code, rank: :loose })
     national = after(plan.domestic_prefix, after_code) else continue
     readings.push(Reading { plan, national, rank: :loose })
+  }
+
+  // Digits that may have lost a domestic prefix could as well have lost a plus sign, so neither
+  // reading outranks the other. In a home with no such prefix, they've lost nothing.
+  if is_valid_as_is and not home.domestic_prefix.is_empty() {
+    return readings.map(reading => Reading { ..reading, rank: :proper })
   }
 
   readings

@@ -1,4 +1,4 @@
-import ./samples { britain, canada, niue, world }
+import ./samples { belarus, britain, canada, niue, world }
 
 // Reads a number in one of the sample regions, and prints it.
 fn read_in(home: Str, text: Str) -> Text { Reader.new(world, home).parse(text).text() }
@@ -129,8 +129,9 @@ test "the home's country code needs no plus sign" {
   expect read_in("GB", "39 06 1234 5678") fails :too_long
 }
 
-test "a domestic number that starts like the home's country code keeps those digits" {
+test "where the home has no domestic prefix, digits that are valid as they stand win" {
   expect read_in("IT", "393 123 4567") == "+393931234567"
+  expect read_in("IT", "39 06 123 4567") == "+3939061234567"
 }
 
 test "digits that lost either a plus sign or a domestic prefix are ambiguous" {
@@ -138,6 +139,17 @@ test "digits that lost either a plus sign or a domestic prefix are ambiguous" {
   expect choices_in("DE", "49 (0)30 123456").sorted() == ["+4930123456", "+4949030123456"]
   expect choices_in("DE", "4930123456 x12").sorted()
     == ["+4930123456;ext=12", "+494930123456;ext=12"]
+}
+
+test "a lost plus sign gives a choice with the digit after the code, and one without it" {
+  plan = Plan { ..belarus, leading_digits: ["2", "3", "8"], lengths: [6, 7, 10] }
+  reader = Reader.new([plan], "BY")
+  expect reader.parse("375 8 201234") fails :ambiguous(choices)
+    and choices.map(it => it.national).sorted() == ["201234", "3758201234", "8201234"]
+}
+
+test "another country's code with no plus sign isn't a choice" {
+  expect read_in("DE", "44 20 7946 0958") == "+49442079460958"
 }
 
 test "a plus sign or a prefix says whether the opening digits are the country code" {
