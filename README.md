@@ -59,7 +59,8 @@ fewer numbers are ambiguous.
   or `20…`. If two of these give different valid numbers, the text is ambiguous. A domestic call
   can't start with the exit prefix.
 - **Loose spellings,** only if no correct one fits: `+44 020…`, and at home, `44 20…`.
-  `+44 (0)20…`, with its brackets, ranks with the correct ones.
+  `+44 (0)20…`, with its brackets, ranks with the correct ones, and so does `44 20…` in the case
+  below.
 - **A lost plus sign or a lost prefix:** if the home has a domestic prefix, and the digits are a
   valid national number as they stand, then each valid number that follows the home's country code
   is a choice too, with or without a domestic prefix after the code. In Germany, `49 171 1234567` is
