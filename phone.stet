@@ -9,8 +9,8 @@ import ./dialing
 import ./numbers
 import ./plans { check }
 import ./rules {
-  are_choices, can_mean, have_clear_codes, is_dialed, is_plainly_international, lost_its_plus,
-  lost_its_prefix,
+  are_choices, are_sound, can_mean, have_clear_codes, have_fault, is_dialed,
+  is_plainly_international, lost_its_plus, lost_its_prefix,
 }
 import ./written { scan }
 
@@ -25,6 +25,10 @@ pub type Reader { plans: List<Plan>, home: Plan }
 
 // `home` is the region of one of the plans.
 pub fn Reader.new(plans: [Plan], home: Str) -> Reader fails PlanError {
+  // Sound plans are always accepted, and a refusal names a fault that's really there.
+  claim succeeds == (are_sound(plans) and any plan in plans { plan.region == home })
+  claim if fails error { have_fault(plans, error) }
+  claim if fails :unknown_home(region) { region == home }
   claim if succeeds {
     result.plans == plans and plans.has(result.home) and result.home.region == home
   }

@@ -1,7 +1,7 @@
 // Numbering plans, and the checks that a list of them has to pass before it's used.
 
 import json { Json }
-import ./rules { have_clear_codes }
+import ./rules { are_sound, have_fault }
 
 // How one region's numbers are dialed. Digits are held as text, since their opening zeros matter.
 pub data Plan {
@@ -68,7 +68,8 @@ internal fn Plan.is_exit(self, digits: Str) -> Bool {
 
 // Fails with the first fault in the plans, if they have one.
 internal fn check(plans: [Plan]) fails PlanError {
-  claim if succeeds { have_clear_codes(plans) }
+  claim succeeds == are_sound(plans)
+  claim if fails error { have_fault(plans, error) and error is not :unknown_home(_) }
 
   for at, plan in plans {
     plan.check_fields()

@@ -58,3 +58,25 @@ test "a plan can be read from JSON" {
 
   expect json.decode<Plan>(text) == britain
 }
+
+test "each refusal says what's wrong, and with which region" {
+  errors: List<PlanError> = [
+    :bad_country_code("GB"),
+    :bad_exit_prefix("GB"),
+    :bad_domestic_prefix("GB"),
+    :bad_leading_digits("GB"),
+    :bad_lengths("GB"),
+    :repeated_region("GB"),
+    :unknown_home("GB"),
+  ]
+
+  expect errors.map(it => it.text()) == [
+    "GB's country code has to be digits, and not start with 0",
+    "GB's exit prefix has to be digits",
+    "GB's domestic prefix has to be digits, and not start with its exit prefix",
+    "GB needs leading digits, and each has to be digits",
+    "GB needs lengths, and each has to be at least 1",
+    "GB has more than one plan",
+    "there's no plan for the home region, GB",
+  ]
+}

@@ -3,7 +3,7 @@
 
 import unicode
 import ./numbers { Number }
-import ./plans { Plan }
+import ./plans { Plan, PlanError }
 import ./written { Written }
 
 // No country code is empty, or is the start of another.
@@ -15,6 +15,74 @@ pub spec fn have_clear_codes(plans: [Plan]) -> Bool {
       }
     }
   }
+}
+
+// Whether the plans are ones that a reader has to accept.
+pub spec fn are_sound(plans: [Plan]) -> Bool {
+  have_clear_codes(plans) and every at, plan in plans {
+    has_sound_code(plan)
+      and are_digits(plan.exit_prefix.bytes)
+      and has_sound_domestic_prefix(plan)
+      and has_sound_leading_digits(plan)
+      and has_sound_lengths(plan)
+      and every earlier in plans[..at] { earlier.region != plan.region }
+  }
+}
+
+// Whether the plans really have the fault that the error names.
+pub spec fn have_fault(plans: [Plan], error: PlanError) -> Bool {
+  match error {
+    :bad_country_code(region) => any plan in plans {
+      plan.region == region and not has_sound_code(plan)
+    }
+    :bad_exit_prefix(region) => any plan in plans {
+      plan.region == region and not are_digits(plan.exit_prefix.bytes)
+    }
+    :bad_domestic_prefix(region) => any plan in plans {
+      plan.region == region and not has_sound_domestic_prefix(plan)
+    }
+    :bad_leading_digits(region) => any plan in plans {
+      plan.region == region and not has_sound_leading_digits(plan)
+    }
+    :bad_lengths(region) => any plan in plans {
+      plan.region == region and not has_sound_lengths(plan)
+    }
+    :repeated_region(region) => any at, plan in plans {
+      plan.region == region and any earlier in plans[..at] { earlier.region == region }
+    }
+    :overlapping_codes(shorter, longer) => any plan in plans {
+      plan.region == longer and any other in plans {
+        other.region == shorter
+          and other.country_code != plan.country_code
+          and other.country_code.bytes.is_prefix_of(plan.country_code.bytes)
+      }
+    }
+    :unknown_home(region) => every plan in plans { plan.region != region }
+  }
+}
+
+spec fn has_sound_code(plan: Plan) -> Bool {
+  code = plan.country_code.bytes
+  code.size > 0 and code[0] != '0' and are_digits(code)
+}
+
+spec fn has_sound_domestic_prefix(plan: Plan) -> Bool {
+  are_digits(plan.domestic_prefix.bytes)
+    and not (plan.exit_prefix.size > 0
+      and plan.exit_prefix.bytes.is_prefix_of(plan.domestic_prefix.bytes))
+}
+
+spec fn has_sound_leading_digits(plan: Plan) -> Bool {
+  plan.leading_digits.size > 0
+    and every leading in plan.leading_digits { leading.size > 0 and are_digits(leading.bytes) }
+}
+
+spec fn has_sound_lengths(plan: Plan) -> Bool {
+  plan.lengths.size > 0 and every length in plan.lengths { length >= 1 }
+}
+
+pub spec fn are_digits(bytes: [u8]) -> Bool {
+  every byte in bytes { '0' <= byte <= '9' }
 }
 
 pub spec fn is_valid(national: [u8], plan: Plan) -> Bool {
