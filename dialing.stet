@@ -38,31 +38,32 @@ pub fn resolve(written: Written, plans: [Plan], home: Plan) -> Number fails Prob
     }
   }
 
-  international = international_digits(written, home)
-  from_abroad = if international is some(digits) {
+  // With a plus sign, the answer comes from a function that isn't told the home.
+  claim if written.has_plus {
+    if succeeds {
+      resolve_with_plus(written, plans) == result
+    } else {
+      fails problem and resolve_with_plus(written, plans) fails other and other == problem
+    }
+  }
+
+  if written.has_plus { return resolve_with_plus(written, plans) }
+
+  after_exit = after(home.exit_prefix, written.digits)
+  from_abroad = if after_exit is some(digits) {
     readings_from_abroad(digits, written, plans)
   } else {
     []
   }
 
-  at_home = if written.has_plus { [] } else { readings_at_home(written, plans, home) }
-  readings = from_abroad + at_home
-  if choose(readings, :proper, written) is some(number) { return number }
-  if choose(readings, :loose, written) is some(number) { return number }
-
-  if international is none { fail misfit(at_home) }
-  fail if from_abroad.is_empty() { :unknown_country } else { misfit(from_abroad) }
+  at_home = readings_at_home(written, plans, home)
+  if choose_best(from_abroad + at_home, written) is some(number) { return number }
+  fail if after_exit is none { misfit(at_home) } else { misfit_abroad(from_abroad) }
 }
 
-// Returns what follows the plus sign or the exit prefix, if there is one.
-fn international_digits(written: Written, home: Plan) -> Str? {
-  from written
-  claim if result is some(rest) { rest.is_empty() or dials_abroad(written, home, rest.bytes) }
-  claim every rest: List<u8> {
-    if dials_abroad(written, home, rest) { result is some(found) and found.bytes == rest }
-  }
-
-  if written.has_plus { written.digits } else { after(home.exit_prefix, written.digits) }
+fn resolve_with_plus(written: Written, plans: [Plan]) -> Number fails Problem {
+  readings = readings_from_abroad(written.digits, written, plans)
+  choose_best(readings, written) else fail misfit_abroad(readings)
 }
 
 // `digits` is the end of the written digits, from where a country code should start.
@@ -180,6 +181,10 @@ fn after(opening: Str, digits: Str) -> Str? {
   if opening.starts_with(digits) { "" } else { digits.strip_prefix(opening) }
 }
 
+fn choose_best(readings: [Reading], written: Written) -> Number? fails Problem {
+  choose(readings, :proper, written) else choose(readings, :loose, written)
+}
+
 // Returns the one number of this rank that the plans allow, or none if they allow none.
 fn choose(readings: [Reading], rank: Rank, written: Written) -> Number? fails Problem {
   claim if succeeds and result is some(number) { offers(readings, rank, written, number) }
@@ -209,6 +214,10 @@ fn choose(readings: [Reading], rank: Rank, written: Written) -> Number? fails Pr
 
 fn Reading.number(self, written: Written) -> Number {
   Number { country_code: @plan.country_code, national: @national, extension: written.extension }
+}
+
+fn misfit_abroad(readings: [Reading]) -> Problem {
+  if readings.is_empty() { :unknown_country } else { misfit(readings) }
 }
 
 // Says what's wrong when no reading is allowed. Only those that start well count, so that a prefix

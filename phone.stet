@@ -93,3 +93,11 @@ pub proof fn spellings_agree(a: Reader, a_text: Str, b: Reader, b_text: Str, num
   require scan(b_text) returns written and is_dialed(written, b.home, b.plans, number)
   claim if a.parse(a_text) returns first and b.parse(b_text) returns second { first == second }
 }
+
+// Text with a plus sign gives the same number, or the same problem, in every home.
+pub proof fn plus_sign_ignores_home(a: Reader, b: Reader, text: Str) {
+  require a.plans == b.plans
+  require scan(text) returns written and written.has_plus
+  claim if a.parse(text) returns number { b.parse(text) == number }
+  claim if a.parse(text) fails problem { b.parse(text) fails other and other == problem }
+}

@@ -15,6 +15,14 @@ test "a number with a plus sign is the same in every home" {
   expect reader.parse("+39 06 1234 5678") == Number { country_code: "39", national: "0612345678" }
 }
 
+test "a loose spelling or a refusal with a plus sign is the same in every home" {
+  home = world[each(0..world.size)].region
+  expect read_in(home, each("+44 (0)20 7946 0958", "+44 020 7946 0958")) == "+442079460958"
+  expect choices_in(home, "+375 (8) 201 234 567").sorted() == ["+375201234567", "+3758201234567"]
+  expect read_in(home, "+44 020 7946") fails :too_short
+  expect read_in(home, each("+0044 20 7946 0958", "+020 7946 0958")) fails :unknown_country
+}
+
 test "any plan with the country code can allow a number" {
   expect read_in("GB", "+1 (212) 555-0123") == "+12125550123"
   expect read_in("GB", "+1 (416) 555-0123") == "+14165550123"
