@@ -200,3 +200,5 @@ pub spec fn digits_of(chars: [Char]) -> [u8] {
 pub spec fn could_start_extension(c: Char) -> Bool {
   c is 'a'..='z' | 'A'..='Z' | '#' | '*' | '~' | ',' | ';'
 }
+
+pub spec fn is_plus(c: Char) -> Bool { c is '+' | '＋' }

@@ -3,7 +3,7 @@
 
 import unicode
 import ./numbers { Problem }
-import ./rules { could_start_extension, digits_of }
+import ./rules { could_start_extension, digits_of, is_plus }
 
 pub data Written {
   has_plus: Bool,
@@ -41,6 +41,17 @@ pub fn scan(text: Str) -> Written fails Problem {
     }
   }
 
+  // A plus sign is never missed or made up, and no digit comes before one.
+  claim if succeeds {
+    result.has_plus == any c in all { is_plus(c) }
+  }
+
+  claim if succeeds {
+    every at, c in all {
+      if is_plus(c) { digits_of(all[..at]).size == 0 }
+    }
+  }
+
   // The main part ends at anything unfamiliar, so even a label that isn't known here keeps an
   // extension's digits out of it.
   chars = without_scheme(text).char_list()
@@ -65,6 +76,9 @@ pub fn scan(text: Str) -> Written fails Problem {
 fn extension_in(tail: [Char]) -> Text fails Problem {
   require not tail.is_empty()
   claim if succeeds { result.size > 0 and result.bytes == digits_of(tail) }
+  claim if succeeds {
+    every c in tail { not is_plus(c) }
+  }
 
   start = tail.find_where(c => mark(c) is :digit) else tail.size
   if not is_extension_label(tail[..start]) { fail :unexpected(tail[0]) }
@@ -80,11 +94,19 @@ fn extension_in(tail: [Char]) -> Text fails Problem {
 }
 
 fn is_extension_label(label: [Char]) -> Bool {
+  claim if result {
+    every c in label { not is_plus(c) }
+  }
+
   // A phone dials the digits after a pause. With a space, the comma is more likely part of a list.
   if label.all(is_pause) { return true }
 
   var word = ""
-  for c in label {
+  for at, c in label {
+    invariant if any done in label[..at] { is_plus(done) } {
+      any byte in word.bytes { byte == '+' or byte >= 0x80 }
+    }
+
     is_filler = is_pause(c) or c is ':' | '=' or mark(c) is :spacer | :open | :close
     if not is_filler { word.push_char(c.lower_ascii()) }
   }
@@ -102,6 +124,14 @@ fn without_scheme(text: Str) -> Str {
 
 // A plus sign after a digit may start a second number or an extension, so it's refused.
 fn has_plus(chars: [Char]) -> Bool fails Problem {
+  claim if succeeds {
+    result == any c in chars { is_plus(c) }
+  }
+
+  claim succeeds == every at, c in chars {
+    if is_plus(c) { digits_of(chars[..at]).size == 0 }
+  }
+
   at = chars.find_last_where(c => mark(c) is :plus) else return false
   if chars[..at].any(c => mark(c) is :digit) { fail :unexpected(chars[at]) }
   true
@@ -139,6 +169,9 @@ fn bracketed_in(chars: [Char]) -> List<Span> {
 fn ascii_digit(c: Char) -> Ascii? { u8(0x30 + try unicode.digit_value(c)) }
 
 fn mark(c: Char) -> Mark {
+  claim (result is :plus) == is_plus(c)
+  claim (result is :digit) == (unicode.digit_value(c) is not none)
+
   if ascii_digit(c) is not none { return :digit }
   match c {
     '+' | '＋' => :plus
