@@ -10,7 +10,7 @@ import ./numbers
 import ./plans { check }
 import ./rules {
   are_choices, are_sound, can_mean, have_clear_codes, have_fault, is_dialed,
-  is_plainly_international, lost_its_plus, lost_its_prefix,
+  is_plainly_international, is_plus, lost_its_plus, lost_its_prefix,
 }
 import ./written { scan }
 
@@ -97,7 +97,7 @@ pub proof fn spellings_agree(a: Reader, a_text: Str, b: Reader, b_text: Str, num
 // Text with a plus sign gives the same number, or the same problem, in every home.
 pub proof fn plus_sign_ignores_home(a: Reader, b: Reader, text: Str) {
   require a.plans == b.plans
-  require scan(text) returns written and written.has_plus
+  require any c in text.char_list() { is_plus(c) }
   claim if a.parse(text) returns number { b.parse(text) == number }
   claim if a.parse(text) fails problem { b.parse(text) fails other and other == problem }
 }

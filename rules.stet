@@ -202,3 +202,8 @@ pub spec fn could_start_extension(c: Char) -> Bool {
 }
 
 pub spec fn is_plus(c: Char) -> Bool { c is '+' | '＋' }
+
+// Whether a character can be part of an opening `tel:`, with any spaces around its letters.
+pub spec fn is_in_scheme(c: Char) -> Bool {
+  c is 't' | 'e' | 'l' | 'T' | 'E' | 'L' | ':' | ' ' | '\t' | '\n' | '\r' | '\u{c}'
+}

@@ -1,9 +1,11 @@
 // Separates a written number's digits from its punctuation and its extension. Nothing here depends
 // on a plan.
 
+part proofs/written
+
 import unicode
 import ./numbers { Problem }
-import ./rules { could_start_extension, digits_of, is_plus }
+import ./rules { could_start_extension, digits_of, is_in_scheme, is_plus }
 
 pub data Written {
   has_plus: Bool,
@@ -28,9 +30,9 @@ pub fn scan(text: Str) -> Written fails Problem {
   // Every digit ends up in the main part or the extension, once and in order.
   claim if succeeds {
     if result.extension is some(extension) {
-      extension.size > 0 and result.digits.bytes + extension.bytes == digits_of(all)
+      extension.size > 0 and result.digits.bytes + extension.bytes == digits_of(text.char_list())
     } else {
-      result.digits.bytes == digits_of(all)
+      result.digits.bytes == digits_of(text.char_list())
     }
   }
 
@@ -43,7 +45,7 @@ pub fn scan(text: Str) -> Written fails Problem {
 
   // A plus sign is never missed or made up, and no digit comes before one.
   claim if succeeds {
-    result.has_plus == any c in all { is_plus(c) }
+    result.has_plus == any c in text.char_list() { is_plus(c) }
   }
 
   claim if succeeds {
@@ -118,8 +120,24 @@ fn is_pause(c: Char) -> Bool { c is ',' | ';' }
 
 // Address books export numbers as links, such as tel:+1-212-555-0123.
 fn without_scheme(text: Str) -> Str {
+  spec chars = text.char_list()
+  spec size = text.size - result.size
+
+  // Only an opening `tel:` is dropped, and so no digit is.
+  claim 0 <= size <= chars.size and chars[size..] == result.char_list()
+  claim size == 0
+    or (chars[size - 1] == ':' and text.bytes[..size - 1].trim().equals_no_case_ascii("tel"))
+  claim every c in chars[..size] { is_in_scheme(c) }
+  claim digits_of(result.char_list()) == digits_of(chars)
+  claim if text.starts_with("tel:") { size == 4 }
+
   (scheme, rest) = text.cut(':')
-  if rest is some(number) and scheme.trim().equals_no_case_ascii("tel") { number } else { text }
+  if rest is some(number) and scheme.trim().equals_no_case_ascii("tel") {
+    proof scheme_is_whole_chars(text, number)
+    return number
+  }
+
+  text
 }
 
 // A plus sign after a digit may start a second number or an extension, so it's refused.

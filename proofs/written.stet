@@ -1,0 +1,25 @@
+// Lemmas for the proofs in written.stet.
+
+part of written
+
+// ASCII bytes at the start of a text are its first characters.
+proof fn ascii_opening(bytes: [u8], size: Int) {
+  require 0 <= size <= bytes.size
+  require every byte in bytes[..size] { byte < 0x80 }
+  claim utf8_chars(bytes) == bytes[..size].map(byte => Int(byte)) + utf8_chars(bytes[size..])
+
+  if size > 0 { ascii_opening(bytes[1..], size - 1) }
+}
+
+proof fn scheme_is_whole_chars(text: Str, rest: Str) {
+  spec size = text.size - rest.size
+  spec chars = text.char_list()
+
+  require size >= 0 and text.bytes[size..] == rest.bytes
+  require every byte in text.bytes[..size] { is_in_scheme(Char(byte)) }
+
+  claim size <= chars.size and chars[size..] == rest.char_list()
+  claim every at in 0..size { chars[at] == Char(text.bytes[at]) }
+  claim digits_of(chars) == digits_of(rest.char_list())
+  ascii_opening(text.bytes, size)
+}
