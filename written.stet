@@ -202,6 +202,9 @@ fn mark(c: Char) -> Mark {
 fn is_spacer(c: Char) -> Bool {
   if Int(c) < 0x80 { return c is '-' | '.' | '/' or c.is_space() }
 
+  // Unicode calls these dashes, but they're the tilde of Japanese text, and may start an extension.
+  if c is '\u{301c}' | '\u{3030}' { return false }
+
   // Text that's copied from a phone or a web page often has invisible marks and unusual dashes.
   c is '·' | '−' | '．' | '\u{ff0f}' | 'ー'
     or c.is_space()

@@ -75,6 +75,16 @@ test "digits after an unknown label are refused, and not added to the number" {
   expect scan("030 123456, 654321") fails :unexpected(',')
 }
 
+test "digits after a label in another script are refused, and not added to the number" {
+  label = each("доб.", "内線", "داخلي", "εσωτ.", "ｘ", "＃", "，", "→", "☎")
+  expect scan("030 123456 {label} 12") fails :unexpected(c) and c == label.char_list()[0]
+}
+
+test "digits after a tilde are refused, even one that Unicode calls a dash" {
+  tilde = each('~', '\u{ff5e}', '\u{301c}', '\u{3030}')
+  expect scan("030 123456{tilde}12") fails :unexpected(c) and c == tilde
+}
+
 test "an extension is one run of digits, and comes last" {
   expect scan(
     "212 555 0123{each(" x", " ext.", " x1 x2", " x12-34", " x12 home", ",212 555 0124")}"
