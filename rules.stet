@@ -199,6 +199,26 @@ pub spec fn digits_of(chars: [Char]) -> [u8] {
 
 pub spec fn could_start_extension(c: Char) -> Bool {
   c is 'a'..='z' | 'A'..='Z' | '#' | '*' | '~' | ',' | ';'
+    or c is '＃' | '＊' | '，' | '；' | '\u{ff5e}' | '\u{301c}' | '\u{3030}'
+}
+
+// Whether a character may come before a digit of the main number.
+pub spec fn is_in_main(c: Char) -> Bool {
+  is_digit(c) or is_plus(c) or is_open(c) or is_close(c) or is_gap(c)
+}
+
+pub spec fn is_digit(c: Char) -> Bool { unicode.digit_value(c) is not none }
+
+pub spec fn is_open(c: Char) -> Bool { c is '(' | '[' | '（' }
+
+pub spec fn is_close(c: Char) -> Bool { c is ')' | ']' | '）' }
+
+// A space, a dot, a slash, a dash or an invisible mark.
+pub spec fn is_gap(c: Char) -> Bool {
+  is_dash = unicode.category(c) is :dash_punctuation and c is not '\u{301c}' | '\u{3030}'
+  c.is_space()
+    or c is '.' | '·' | '．' | '/' | '\u{ff0f}' | '-' | '−' | 'ー'
+    or (Int(c) >= 0x80 and (is_dash or unicode.is_default_ignorable(c)))
 }
 
 pub spec fn is_plus(c: Char) -> Bool { c is '+' | '＋' }

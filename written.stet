@@ -5,7 +5,7 @@ part proofs/written
 
 import unicode
 import ./numbers { Problem }
-import ./rules { could_start_extension, digits_of, is_in_scheme, is_plus }
+import ./rules { could_start_extension, digits_of, is_in_main, is_in_scheme, is_plus }
 
 pub data Written {
   has_plus: Bool,
@@ -40,6 +40,13 @@ pub fn scan(text: Str) -> Written fails Problem {
   claim if succeeds {
     every at, c in all {
       if could_start_extension(c) { result.digits.size <= digits_of(all[..at]).size }
+    }
+  }
+
+  // Nor from after any other word or sign, in any script.
+  claim if succeeds {
+    every at, c in all {
+      if not is_in_main(c) { result.digits.size <= digits_of(all[..at]).size }
     }
   }
 
@@ -187,6 +194,8 @@ fn bracketed_in(chars: [Char]) -> List<Span> {
 fn ascii_digit(c: Char) -> Ascii? { u8(0x30 + try unicode.digit_value(c)) }
 
 fn mark(c: Char) -> Mark {
+  claim (result is not :other) == is_in_main(c)
+  claim if could_start_extension(c) { result is :other }
   claim (result is :plus) == is_plus(c)
   claim (result is :digit) == (unicode.digit_value(c) is not none)
 

@@ -80,6 +80,20 @@ test "digits after a label in another script are refused, and not added to the n
   expect scan("030 123456 {label} 12") fails :unexpected(c) and c == label.char_list()[0]
 }
 
+// The prover can't see into Unicode's tables, so this tries every character.
+test "no letter or sign of any script lets the digits after it join the main number" {
+  var skipped = List<Char>()
+  for code in 0..=0x10ffff {
+    c = Char.of(u32(code)) else continue
+    if mark(c) is :other or unicode.is_digit(c) { continue }
+    is_blank = c.is_space() or unicode.is_default_ignorable(c)
+    if not is_blank and unicode.category(c) is not :dash_punctuation { skipped.push(c) }
+  }
+
+  // Unicode calls ー a letter, but a Japanese keyboard types it for a dash.
+  expect skipped == "()+./[]·−ー（）＋．\u{ff0f}".char_list()
+}
+
 test "digits after a tilde are refused, even one that Unicode calls a dash" {
   tilde = each('~', '\u{ff5e}', '\u{301c}', '\u{3030}')
   expect scan("030 123456{tilde}12") fails :unexpected(c) and c == tilde
