@@ -4,7 +4,7 @@
 import unicode
 import ./numbers { Number }
 import ./plans { Plan, PlanError }
-import ./written { Written }
+import ./written { Span, Written }
 
 // No country code is empty, or is the start of another.
 pub spec fn have_clear_codes(plans: [Plan]) -> Bool {
@@ -200,6 +200,34 @@ pub spec fn digits_of(chars: [Char]) -> [u8] {
 pub spec fn could_start_extension(c: Char) -> Bool {
   c is 'a'..='z' | 'A'..='Z' | '#' | '*' | '~' | ',' | ';'
     or c is '＃' | '＊' | '，' | '；' | '\u{ff5e}' | '\u{301c}' | '\u{3030}'
+}
+
+// The characters before the first word or unfamiliar sign.
+pub spec fn main_part(chars: [Char]) -> [Char] {
+  chars[..chars.find_where(c => not is_in_main(c)) else chars.size]
+}
+
+// Whether just these digits are inside a pair of brackets.
+pub spec fn is_bracketed(chars: [Char], span: Span) -> Bool {
+  span.start < span.end and any close in 0..chars.size {
+    is_close(chars[close])
+      and span.end == digits_of(chars[..close]).size
+      and is_open_at(chars[..close], span.start)
+  }
+}
+
+// Whether the last bracket is an opening one, and has this many digits before it.
+pub spec fn is_open_at(chars: [Char], digit_count: Int) -> Bool {
+  chars.find_last_where(c => is_open(c) or is_close(c)) is some(at)
+    and is_open(chars[at])
+    and digits_of(chars[..at]).size == digit_count
+}
+
+// Whether the last digits are in brackets that the first digit isn't in.
+pub spec fn ends_in_brackets(chars: [Char]) -> Bool {
+  any span: Span {
+    is_bracketed(chars, span) and span.start > 0 and span.end == digits_of(chars).size
+  }
 }
 
 // Whether a character may come before a digit of the main number.

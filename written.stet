@@ -5,7 +5,10 @@ part proofs/written
 
 import unicode
 import ./numbers { Problem }
-import ./rules { could_start_extension, digits_of, is_in_main, is_in_scheme, is_plus }
+import ./rules {
+  could_start_extension, digits_of, ends_in_brackets, is_bracketed, is_close, is_digit, is_in_main,
+  is_in_scheme, is_open, is_open_at, is_plus, main_part,
+}
 
 pub data Written {
   has_plus: Bool,
@@ -61,11 +64,21 @@ pub fn scan(text: Str) -> Written fails Problem {
     }
   }
 
+  // The bracketed groups are those of the text, and one at the end never joins the main number.
+  claim if succeeds {
+    every span: Span {
+      result.bracketed.has(span) == is_bracketed(main_part(all), span)
+    }
+  }
+
+  claim if succeeds { not ends_in_brackets(main_part(all)) }
+
   // The main part ends at anything unfamiliar, so even a label that isn't known here keeps an
   // extension's digits out of it.
   chars = without_scheme(text).char_list()
   end = chars.find_where(c => mark(c) is :other) else chars.size
   main = chars[..end]
+  prove main == main_part(all)
   written = Written {
     has_plus: has_plus(main),
     digits: digits_in(main),
@@ -175,9 +188,29 @@ fn digits_in(chars: [Char]) -> Text {
 
 // A bracket with no partner is ignored, since it changes no digit.
 fn bracketed_in(chars: [Char]) -> List<Span> {
+  claim every span: Span { result.has(span) == is_bracketed(chars, span) }
+  claim ends_in_brackets(chars)
+    == (result.last() is some(last) and last.start > 0 and last.end == digits_of(chars).size)
+
   var spans = List<Span>(), digit_count = 0
   var opened_at: Size? = none
-  for c in chars {
+  for at, c in chars {
+    invariant digit_count == digits_of(chars[..at]).size
+    invariant if opened_at is some(start) {
+      start <= digit_count
+        and is_open_at(chars[..at], start)
+        and every span in spans { span.end <= start }
+    }
+
+    invariant every start: Size {
+      if is_open_at(chars[..at], start) { opened_at == start }
+    }
+
+    invariant every span: Span { spans.has(span) == is_bracketed(chars[..at], span) }
+    invariant every i, span in spans {
+      span.end <= digit_count and (span.end < digit_count or i == spans.size - 1)
+    }
+
     match mark(c) {
       :digit => digit_count += 1
       :open => opened_at = digit_count
@@ -197,7 +230,9 @@ fn mark(c: Char) -> Mark {
   claim (result is not :other) == is_in_main(c)
   claim if could_start_extension(c) { result is :other }
   claim (result is :plus) == is_plus(c)
-  claim (result is :digit) == (unicode.digit_value(c) is not none)
+  claim (result is :digit) == is_digit(c)
+  claim (result is :open) == is_open(c)
+  claim (result is :close) == is_close(c)
 
   if ascii_digit(c) is not none { return :digit }
   match c {
