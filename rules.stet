@@ -202,6 +202,47 @@ pub spec fn could_start_extension(c: Char) -> Bool {
     or c is '＃' | '＊' | '，' | '；' | '\u{ff5e}' | '\u{301c}' | '\u{3030}'
 }
 
+// Whether it's digits and punctuation, and then perhaps an extension.
+pub spec fn is_well_written(chars: [Char]) -> Bool {
+  main = main_part(chars)
+  has_no_late_plus(main)
+    and not ends_in_brackets(main)
+    and (main.size == chars.size or is_extension(chars[main.size..]))
+}
+
+pub spec fn has_no_late_plus(chars: [Char]) -> Bool {
+  every at, c in chars {
+    if is_plus(c) { digits_of(chars[..at]).size == 0 }
+  }
+}
+
+// A label, one run of digits, and perhaps some closing punctuation.
+pub spec fn is_extension(chars: [Char]) -> Bool {
+  start = chars.find_where(is_digit) else return false
+  rest = chars[start..]
+  end = rest.find_where(c => not is_digit(c)) else rest.size
+  is_label(chars[..start]) and every c in rest[end..] { c == '#' or is_gap(c) or is_close(c) }
+}
+
+pub spec fn is_label(chars: [Char]) -> Bool {
+  word = word_of(chars)
+  (every c in chars { c is ',' | ';' })
+    or word == "x"
+    or word == "ext"
+    or word == "extn"
+    or word == "extension"
+    or word == "#"
+}
+
+// What's left of a label without its punctuation, in lowercase.
+pub spec fn word_of(chars: [Char]) -> [u8] {
+  chars.flat_map(c => if c is ',' | ';' | ':' | '=' or is_gap(c) or is_open(c) or is_close(c) {
+    []
+  } else {
+    utf8_of(Int(c.lower_ascii()))
+  })
+}
+
 // The characters before the first word or unfamiliar sign.
 pub spec fn main_part(chars: [Char]) -> [Char] {
   chars[..chars.find_where(c => not is_in_main(c)) else chars.size]
@@ -243,6 +284,7 @@ pub spec fn is_close(c: Char) -> Bool { c is ')' | ']' | '）' }
 
 // A space, a dot, a slash, a dash or an invisible mark.
 pub spec fn is_gap(c: Char) -> Bool {
+  if is_digit(c) { return false }
   is_dash = unicode.category(c) is :dash_punctuation and c is not '\u{301c}' | '\u{3030}'
   c.is_space()
     or c is '.' | '·' | '．' | '/' | '\u{ff0f}' | '-' | '−' | 'ー'

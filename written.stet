@@ -6,8 +6,9 @@ part proofs/written
 import unicode
 import ./numbers { Problem }
 import ./rules {
-  could_start_extension, digits_of, ends_in_brackets, is_bracketed, is_close, is_digit, is_in_main,
-  is_in_scheme, is_open, is_open_at, is_plus, main_part,
+  could_start_extension, digits_of, ends_in_brackets, has_no_late_plus, is_bracketed, is_close,
+  is_digit, is_extension, is_gap, is_in_main, is_in_scheme, is_label, is_open, is_open_at, is_plus,
+  is_well_written, main_part, word_of,
 }
 
 pub data Written {
@@ -29,6 +30,11 @@ const extension_labels: List<Text> = ["x", "ext", "extn", "extension", "#"]
 
 pub fn scan(text: Str) -> Written fails Problem {
   spec all = without_scheme(text).char_list()
+
+  // Just the text that's well written is accepted, and a refusal blames a character that's there.
+  claim succeeds == is_well_written(all)
+  claim if fails problem { problem is :unexpected(_) | :unclear_extension }
+  claim if fails :unexpected(c) { all.has(c) }
 
   // Every digit ends up in the main part or the extension, once and in order.
   claim if succeeds {
@@ -79,6 +85,7 @@ pub fn scan(text: Str) -> Written fails Problem {
   end = chars.find_where(c => mark(c) is :other) else chars.size
   main = chars[..end]
   prove main == main_part(all)
+  prove digits_of(chars) == digits_of(main) + digits_of(chars[end..])
   written = Written {
     has_plus: has_plus(main),
     digits: digits_in(main),
@@ -97,6 +104,11 @@ pub fn scan(text: Str) -> Written fails Problem {
 // Reads all that follows the main part, which has to be a label and then one run of digits.
 fn extension_in(tail: [Char]) -> Text fails Problem {
   require not tail.is_empty()
+  claim succeeds == is_extension(tail)
+  claim if fails problem {
+    problem is :unclear_extension or problem == :unexpected(tail[0])
+  }
+
   claim if succeeds { result.size > 0 and result.bytes == digits_of(tail) }
   claim if succeeds {
     every c in tail { not is_plus(c) }
@@ -116,6 +128,7 @@ fn extension_in(tail: [Char]) -> Text fails Problem {
 }
 
 fn is_extension_label(label: [Char]) -> Bool {
+  claim result == is_label(label)
   claim if result {
     every c in label { not is_plus(c) }
   }
@@ -125,6 +138,7 @@ fn is_extension_label(label: [Char]) -> Bool {
 
   var word = ""
   for at, c in label {
+    invariant word.bytes == word_of(label[..at])
     invariant if any done in label[..at] { is_plus(done) } {
       any byte in word.bytes { byte == '+' or byte >= 0x80 }
     }
@@ -162,13 +176,12 @@ fn without_scheme(text: Str) -> Str {
 
 // A plus sign after a digit may start a second number or an extension, so it's refused.
 fn has_plus(chars: [Char]) -> Bool fails Problem {
+  claim if fails problem { problem is :unexpected(c) and is_plus(c) and chars.has(c) }
   claim if succeeds {
     result == any c in chars { is_plus(c) }
   }
 
-  claim succeeds == every at, c in chars {
-    if is_plus(c) { digits_of(chars[..at]).size == 0 }
-  }
+  claim succeeds == has_no_late_plus(chars)
 
   at = chars.find_last_where(c => mark(c) is :plus) else return false
   if chars[..at].any(c => mark(c) is :digit) { fail :unexpected(chars[at]) }
@@ -231,6 +244,7 @@ fn mark(c: Char) -> Mark {
   claim if could_start_extension(c) { result is :other }
   claim (result is :plus) == is_plus(c)
   claim (result is :digit) == is_digit(c)
+  claim (result is :spacer) == is_gap(c)
   claim (result is :open) == is_open(c)
   claim (result is :close) == is_close(c)
 
