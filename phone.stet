@@ -10,8 +10,9 @@ import ./numbers
 import ./plans { check }
 import ./rules {
   are_choices, are_sound, can_mean, have_clear_codes, have_fault, is_dialed,
-  is_plainly_international, is_plus, lost_its_plus, lost_its_prefix,
+  is_plainly_international, lost_its_plus, lost_its_prefix,
 }
+import ./text_rules { is_plus }
 import ./written { scan }
 
 pub type Plan = plans.Plan

@@ -5,7 +5,7 @@ part proofs/written
 
 import unicode
 import ./numbers { Problem }
-import ./rules {
+import ./text_rules {
   could_start_extension, digits_of, ends_in_brackets, has_no_late_plus, is_bracketed, is_close,
   is_digit, is_extension, is_gap, is_in_main, is_in_scheme, is_label, is_open, is_open_at, is_plus,
   is_well_written, main_part, word_of,

@@ -1,0 +1,114 @@
+// The terms that the claims use for the text itself. They call none of the code that scans it.
+
+import unicode
+import ./written { Span }
+
+// The digits among some characters, in ASCII.
+pub spec fn digits_of(chars: [Char]) -> [u8] {
+  chars.filter_map(c => if unicode.digit_value(c) is some(value) {
+    some(u8(0x30 + value))
+  } else {
+    none
+  })
+}
+
+pub spec fn could_start_extension(c: Char) -> Bool {
+  c is 'a'..='z' | 'A'..='Z' | '#' | '*' | '~' | ',' | ';'
+    or c is '＃' | '＊' | '，' | '；' | '\u{ff5e}' | '\u{301c}' | '\u{3030}'
+}
+
+// Whether it's digits and punctuation, and then perhaps an extension.
+pub spec fn is_well_written(chars: [Char]) -> Bool {
+  main = main_part(chars)
+  has_no_late_plus(main)
+    and not ends_in_brackets(main)
+    and (main.size == chars.size or is_extension(chars[main.size..]))
+}
+
+pub spec fn has_no_late_plus(chars: [Char]) -> Bool {
+  every at, c in chars {
+    if is_plus(c) { digits_of(chars[..at]).size == 0 }
+  }
+}
+
+// A label, one run of digits, and perhaps some closing punctuation.
+pub spec fn is_extension(chars: [Char]) -> Bool {
+  start = chars.find_where(is_digit) else return false
+  rest = chars[start..]
+  end = rest.find_where(c => not is_digit(c)) else rest.size
+  is_label(chars[..start]) and every c in rest[end..] { c == '#' or is_gap(c) or is_close(c) }
+}
+
+pub spec fn is_label(chars: [Char]) -> Bool {
+  word = word_of(chars)
+  (every c in chars { c is ',' | ';' })
+    or word == "x"
+    or word == "ext"
+    or word == "extn"
+    or word == "extension"
+    or word == "#"
+}
+
+// What's left of a label without its punctuation, in lowercase.
+pub spec fn word_of(chars: [Char]) -> [u8] {
+  chars.flat_map(c => if c is ',' | ';' | ':' | '=' or is_gap(c) or is_open(c) or is_close(c) {
+    []
+  } else {
+    utf8_of(Int(c.lower_ascii()))
+  })
+}
+
+// The characters before the first word or unfamiliar sign.
+pub spec fn main_part(chars: [Char]) -> [Char] {
+  chars[..chars.find_where(c => not is_in_main(c)) else chars.size]
+}
+
+// Whether just these digits are inside a pair of brackets.
+pub spec fn is_bracketed(chars: [Char], span: Span) -> Bool {
+  span.start < span.end and any close in 0..chars.size {
+    is_close(chars[close])
+      and span.end == digits_of(chars[..close]).size
+      and is_open_at(chars[..close], span.start)
+  }
+}
+
+// Whether the last bracket is an opening one, and has this many digits before it.
+pub spec fn is_open_at(chars: [Char], digit_count: Int) -> Bool {
+  chars.find_last_where(c => is_open(c) or is_close(c)) is some(at)
+    and is_open(chars[at])
+    and digits_of(chars[..at]).size == digit_count
+}
+
+// Whether the last digits are in brackets that the first digit isn't in.
+pub spec fn ends_in_brackets(chars: [Char]) -> Bool {
+  any span: Span {
+    is_bracketed(chars, span) and span.start > 0 and span.end == digits_of(chars).size
+  }
+}
+
+// Whether a character may come before a digit of the main number.
+pub spec fn is_in_main(c: Char) -> Bool {
+  is_digit(c) or is_plus(c) or is_open(c) or is_close(c) or is_gap(c)
+}
+
+pub spec fn is_digit(c: Char) -> Bool { unicode.digit_value(c) is not none }
+
+pub spec fn is_open(c: Char) -> Bool { c is '(' | '[' | '（' }
+
+pub spec fn is_close(c: Char) -> Bool { c is ')' | ']' | '）' }
+
+// A space, a dot, a slash, a dash or an invisible mark.
+pub spec fn is_gap(c: Char) -> Bool {
+  if is_digit(c) { return false }
+  is_dash = unicode.category(c) is :dash_punctuation and c is not '\u{301c}' | '\u{3030}'
+  c.is_space()
+    or c is '.' | '·' | '．' | '/' | '\u{ff0f}' | '-' | '−' | 'ー'
+    or (Int(c) >= 0x80 and (is_dash or unicode.is_default_ignorable(c)))
+}
+
+pub spec fn is_plus(c: Char) -> Bool { c is '+' | '＋' }
+
+// Whether a character can be part of an opening `tel:`, with any spaces around its letters.
+pub spec fn is_in_scheme(c: Char) -> Bool {
+  c is 't' | 'e' | 'l' | 'T' | 'E' | 'L' | ':' | ' ' | '\t' | '\n' | '\r' | '\u{c}'
+}
