@@ -10,10 +10,10 @@ import ./numbers
 import ./plans { check }
 import ./rules {
   are_choices, are_sound, can_mean, have_clear_codes, have_fault, is_dialed,
-  is_plainly_international, lost_its_plus, lost_its_prefix,
+  is_plainly_international, is_allowed, lost_its_plus, lost_its_prefix,
 }
-import ./text_rules { is_plus }
-import ./written { scan }
+import ./text_rules { digits_of, is_plain, is_plus }
+import ./written { plain_text_is_scanned, scan }
 
 pub type Plan = plans.Plan
 pub type PlanError = plans.PlanError
@@ -101,4 +101,17 @@ pub proof fn plus_sign_ignores_home(a: Reader, b: Reader, text: Str) {
   require any c in text.char_list() { is_plus(c) }
   claim if a.parse(text) returns number { b.parse(text) == number }
   claim if a.parse(text) fails problem { b.parse(text) fails other and other == problem }
+}
+
+// From the text to the answer: a plus sign and then a valid number's digits, spaced in any way,
+// always give that number.
+pub proof fn plain_text_is_read(reader: Reader, text: Str, number: Number) {
+  require is_plain(text.char_list())
+  require digits_of(text.char_list()) == number.country_code.bytes + number.national.bytes
+  require is_allowed(reader.plans, number) and number.extension is none
+
+  claim reader.parse(text) == number
+
+  plain_text_is_scanned(text)
+  prove if scan(text) returns written { is_dialed(written, reader.home, reader.plans, number) }
 }

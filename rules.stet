@@ -90,6 +90,12 @@ pub spec fn is_valid(national: [u8], plan: Plan) -> Bool {
     and any leading in plan.leading_digits { leading.bytes.is_prefix_of(national) }
 }
 
+pub spec fn is_allowed(plans: [Plan], number: Number) -> Bool {
+  any plan in plans {
+    plan.country_code == number.country_code and is_valid(number.national.bytes, plan)
+  }
+}
+
 // Whether the digits are a correct way to dial a national number of this plan from home.
 pub spec fn spells_properly(written: Written, home: Plan, plan: Plan, national: [u8]) -> Bool {
   dials_abroad(written, home, plan.country_code.bytes + national)

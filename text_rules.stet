@@ -25,6 +25,11 @@ pub spec fn is_well_written(chars: [Char]) -> Bool {
     and (main.size == chars.size or is_extension(chars[main.size..]))
 }
 
+// A plus sign, and then nothing but digits and spacing.
+pub spec fn is_plain(chars: [Char]) -> Bool {
+  chars.size > 0 and is_plus(chars[0]) and every c in chars[1..] { is_digit(c) or is_gap(c) }
+}
+
 pub spec fn has_no_late_plus(chars: [Char]) -> Bool {
   every at, c in chars {
     if is_plus(c) { digits_of(chars[..at]).size == 0 }

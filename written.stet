@@ -7,8 +7,8 @@ import unicode
 import ./numbers { Problem }
 import ./text_rules {
   could_start_extension, digits_of, ends_in_brackets, has_no_late_plus, is_bracketed, is_close,
-  is_digit, is_extension, is_gap, is_in_main, is_in_scheme, is_label, is_open, is_open_at, is_plus,
-  is_well_written, main_part, word_of,
+  is_digit, is_extension, is_gap, is_in_main, is_in_scheme, is_label, is_open, is_open_at, is_plain,
+  is_plus, is_well_written, main_part, word_of,
 }
 
 pub data Written {
@@ -43,6 +43,12 @@ pub fn scan(text: Str) -> Written fails Problem {
     } else {
       result.digits.bytes == digits_of(text.char_list())
     }
+  }
+
+  // The main number has all the digits before a label, and without one there's no extension.
+  claim if succeeds {
+    result.digits.bytes == digits_of(main_part(all))
+      and (result.extension is none) == (main_part(all) == all)
   }
 
   // The main part has no digit from after a label.

@@ -23,3 +23,30 @@ proof fn scheme_is_whole_chars(text: Str, rest: Str) {
   claim digits_of(chars) == digits_of(rest.char_list())
   ascii_opening(text.bytes, size)
 }
+
+pub proof fn plain_text_is_scanned(text: Str) {
+  spec chars = text.char_list()
+
+  require is_plain(chars)
+
+  claim scan(text) succeeds
+  claim if scan(text) returns written {
+    written.has_plus
+      and written.digits.bytes == digits_of(chars)
+      and written.bracketed.is_empty()
+      and written.extension is none
+  }
+
+  prove every c in chars {
+    is_in_main(c) and c != ':' and not is_open(c) and not is_close(c)
+  }
+
+  prove without_scheme(text).char_list() == chars
+  prove main_part(chars) == chars
+  prove every at, c in chars {
+    if is_plus(c) { at == 0 }
+  }
+
+  prove not ends_in_brackets(chars)
+  prove is_well_written(chars)
+}
