@@ -223,16 +223,14 @@ fn misfit_abroad(readings: [Reading]) -> Problem {
 // Says what's wrong when no reading is allowed. Only those that start well count, so that a prefix
 // isn't blamed for making a number too long.
 fn misfit(readings: [Reading]) -> Problem {
-  near = readings.filter(reading => reading.starts_well())
-  if near.is_empty() { return :wrong_leading_digits }
-  if near.all(it => it.plan.lengths.all(length => it.national.size < length)) { return :too_short }
-  if near.all(it => it.plan.lengths.all(length => it.national.size > length)) { return :too_long }
-  :wrong_length
-}
-
-// Whether the national number agrees with some leading digits, as far as it goes.
-fn Reading.starts_well(self) -> Bool {
-  @plan.leading_digits.any(it => @national.starts_with(it) or it.starts_with(@national))
+  is_short = readings.any(it => it.national.is_empty() or it.plan.allows_longer(it.national))
+  is_long = readings.any(it => it.plan.allows_shorter(it.national))
+  match (is_short, is_long) {
+    (true, true) => :wrong_length
+    (true, false) => :too_short
+    (false, true) => :too_long
+    (false, false) => :wrong_leading_digits
+  }
 }
 
 // The claims above use these terms. A reading with no national number comes from digits that were

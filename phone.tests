@@ -41,6 +41,23 @@ test "a number between two valid lengths is neither too short nor too long" {
   expect read_in("GB", each("+683 40021", "+683 400212")) fails :wrong_length
 }
 
+test "a length that's shorter than a number's leading digits isn't one that it could have" {
+  reader = Reader.new([Plan { ..niue, leading_digits: ["4", "88888"] }], "NU")
+  expect reader.parse(each("+683 888", "+683 8888", "+683 88888", "+683 888881")) fails :too_short
+  expect reader.parse("+683 8888812").text() == "+6838888812"
+  expect reader.parse("+683 40021") fails :wrong_length
+}
+
+test "leading digits that are longer than every length start no number" {
+  reader = Reader.new([Plan { ..niue, leading_digits: ["4", "88888"], lengths: [4] }], "NU")
+  expect reader.parse(each("+683 888", "+683 8888", "+683 88888")) fails :wrong_leading_digits
+}
+
+test "empty text is too short, even if the plans allow no number" {
+  plan = Plan { ..niue, exit_prefix: "", leading_digits: ["88888"], lengths: [4] }
+  expect Reader.new([plan], "NU").parse(each("", "+", "+68", "+683")) fails :too_short
+}
+
 test "a number that no plan covers is refused" {
   expect read_in("GB", "+33 1 23 45 67 89") fails :unknown_country
   expect read_in("GB", "+44 60 7946 0958") fails :wrong_leading_digits

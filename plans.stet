@@ -55,6 +55,23 @@ internal fn Plan.allows(self, national: Str) -> Bool {
     and @leading_digits.any(leading => national.starts_with(leading))
 }
 
+// Whether more digits could make this a valid national number. A length only counts for leading
+// digits that fit in it.
+internal fn Plan.allows_longer(self, national: Str) -> Bool {
+  @leading_digits.any(
+    leading => (national.starts_with(leading) or leading.starts_with(national))
+      and @lengths.any(length => length > national.size and length >= leading.size)
+  )
+}
+
+// Whether it's a valid national number and then some more digits.
+internal fn Plan.allows_shorter(self, national: Str) -> Bool {
+  @leading_digits.any(
+    leading => national.starts_with(leading)
+      and @lengths.any(length => max(leading.size, 1) <= length < national.size)
+  )
+}
+
 // The size of the longest leading digits that a national number starts with, if it has any.
 internal fn Plan.leading_size(self, national: Str) -> Int? {
   matches = @leading_digits.filter(leading => national.starts_with(leading))

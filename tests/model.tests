@@ -15,6 +15,8 @@ type Model {
   // The proper spellings that lack a domestic prefix, and the loose ones that lack a plus sign.
   lost_prefix: Set<Text> = Set(),
   lost_plus: Spellings = Map(),
+  // The spellings, proper or loose, that start with a plus sign or the exit prefix to call abroad.
+  abroad: Set<Text> = Set(),
 }
 
 fn digit_strings(max_size: Int) -> List<Text> {
@@ -48,6 +50,8 @@ fn Model.add(edit self, plan: Plan, national: Str, home: Plan) {
     proper.push("{home.exit_prefix}{code}")
     loose.push("{home.exit_prefix}{code}{plan.domestic_prefix}")
   }
+
+  for opening in proper + loose { @abroad.add("{opening}{national}") }
 
   if code == home.country_code {
     goes_abroad = has_exit and "{home.domestic_prefix}{national}".starts_with(home.exit_prefix)
@@ -216,6 +220,51 @@ test "a number that's too short can be finished, and one that's too long can be 
       :wrong_leading_digits | :unknown_country => expect not can_finish and not can_cut
       :ambiguous(_) => {}
       :unexpected(_) | :unclear_extension => expect false
+    }
+  }
+}
+
+fn Model.spellings(self) -> Set<Text> { Set.of(@proper.keys() + @loose.keys()) }
+
+// Returns the texts that stop partway through a spelling, or before any national number starts.
+fn unfinished(spellings: Set<Text>, openings: Set<Text>) -> Set<Text> {
+  var texts = copy openings
+  for whole in spellings.union(openings) {
+    for size in 0..whole.size { texts.add(whole[..size]) }
+  }
+
+  texts
+}
+
+test "a refusal says just whether digits are missing or left over" (home: Draw, b: Draw, c: Draw) {
+  plans = [b.plan("B"), home.plan("home"), c.plan("C")]
+  reader = Reader.new(plans, "home")
+  model = model_of(plans, plans[1])
+  var openings = Model {}
+  for plan in plans { openings.add(plan, "", plans[1]) }
+
+  all_spellings = model.spellings()
+  short_anywhere = unfinished(all_spellings, openings.spellings())
+  short_abroad = unfinished(model.abroad, openings.abroad)
+  exit = home.exit.digits
+  for digits in digit_strings(longest_text) {
+    for text in [digits, "+{digits}"] {
+      problem = problem_with(reader, text) else continue
+      if problem is :ambiguous(_) { continue }
+
+      // A call that starts out as one to abroad isn't taken for a broken domestic one.
+      has_exit = exit != "" and (text.starts_with(exit) or exit.starts_with(text))
+      is_abroad = text.starts_with("+") or has_exit
+      spellings = if is_abroad { model.abroad } else { all_spellings }
+      is_short = if is_abroad { short_abroad.has(text) } else { short_anywhere.has(text) }
+      is_long = List.filled_by(text.size, size => spellings.has(text[..size])).has(true)
+      is_known = not is_abroad or openings.abroad.any(it => text.starts_with(it))
+      expect problem == match (is_short, is_long) {
+        (true, true) => :wrong_length
+        (true, false) => :too_short
+        (false, true) => :too_long
+        (false, false) => if is_known { :wrong_leading_digits } else { :unknown_country }
+      }
     }
   }
 }
