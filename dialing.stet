@@ -1,11 +1,14 @@
 // Works out which opening digits are dialing instructions. It lists every way to split the digits
 // into instructions and a national number, and keeps the ones that the plans allow.
 
+part proofs/dialing
+
 import ./numbers { Number, Problem }
 import ./plans { Plan }
 import ./rules {
-  are_choices, can_mean, dials_abroad, dials_at_home, have_clear_codes, is_dialed,
-  is_plainly_international, is_valid, lacks_plus, lost_its_plus, lost_its_prefix, spells,
+  are_choices, can_mean, dials_at_home, has_unknown_code, have_clear_codes, is_dialed,
+  is_plainly_international, is_long, is_right_misfit, is_short, is_valid, lacks_plus, lost_its_plus,
+  lost_its_prefix, openings, rest_after, runs_over, spells, starts_with_exit, stops_short,
 }
 import ./written { Span, Written }
 
@@ -38,6 +41,10 @@ pub fn resolve(written: Written, plans: [Plan], home: Plan) -> Number fails Prob
     }
   }
 
+  claim if fails problem and problem is not :ambiguous(_) {
+    is_right_misfit(written, home, plans, problem)
+  }
+
   // With a plus sign, the answer comes from a function that isn't told the home.
   claim if written.has_plus {
     if succeeds {
@@ -47,7 +54,15 @@ pub fn resolve(written: Written, plans: [Plan], home: Plan) -> Number fails Prob
     }
   }
 
-  if written.has_plus { return resolve_with_plus(written, plans) }
+  if written.has_plus {
+    proof all_splits_judge(
+      readings_from_abroad(written.digits, written, plans),
+      written,
+      home,
+      plans,
+    )
+    return resolve_with_plus(written, plans)
+  }
 
   after_exit = after(home.exit_prefix, written.digits)
   from_abroad = if after_exit is some(digits) {
@@ -58,6 +73,12 @@ pub fn resolve(written: Written, plans: [Plan], home: Plan) -> Number fails Prob
 
   at_home = readings_at_home(written, plans, home)
   if choose_best(from_abroad + at_home, written) is some(number) { return number }
+  proof all_splits_judge(
+    if after_exit is none { at_home } else { from_abroad },
+    written,
+    home,
+    plans,
+  )
   fail if after_exit is none { misfit(at_home) } else { misfit_abroad(from_abroad) }
 }
 
@@ -81,6 +102,18 @@ fn readings_from_abroad(digits: Str, written: Written, plans: [Plan]) -> List<Re
       if plan.country_code.size > 0 and digits.bytes == plan.country_code.bytes + national.bytes {
         lists(result, plan, national)
       }
+    }
+  }
+
+  claim every reading in result { reading.is_split_abroad(digits.bytes) }
+  claim every plan in plans {
+    if plan.country_code.size > 0 {
+      covers(result, plan, rest_after(plan.country_code.bytes, digits.bytes))
+        and covers(
+          result,
+          plan,
+          rest_after(plan.country_code.bytes + plan.domestic_prefix.bytes, digits.bytes),
+        )
     }
   }
 
@@ -121,6 +154,10 @@ fn readings_at_home(written: Written, plans: [Plan], home: Plan) -> List<Reading
         }
       }
     }
+  }
+
+  claim if have_clear_codes(plans) and not starts_with_exit(written, home) {
+    are_all_splits(result, written, home, plans)
   }
 
   digits = written.digits
@@ -170,6 +207,12 @@ fn after(opening: Str, digits: Str) -> Str? {
   from digits
   claim if result is some(rest) {
     rest.is_empty() or digits.bytes == opening.bytes + rest.bytes
+  }
+
+  claim if result is some(rest) {
+    opening.size > 0 and rest_after(opening.bytes, digits.bytes) == rest.bytes
+  } else {
+    opening.size == 0 or rest_after(opening.bytes, digits.bytes) is none
   }
 
   claim if result is some(rest) { rest.size <= digits.size }
@@ -223,9 +266,15 @@ fn misfit_abroad(readings: [Reading]) -> Problem {
 // Says what's wrong when no reading is allowed. Only those that start well count, so that a prefix
 // isn't blamed for making a number too long.
 fn misfit(readings: [Reading]) -> Problem {
-  is_short = readings.any(it => it.national.is_empty() or it.plan.allows_longer(it.national))
-  is_long = readings.any(it => it.plan.allows_shorter(it.national))
-  match (is_short, is_long) {
+  claim result is :too_short | :too_long | :wrong_length | :wrong_leading_digits
+  claim (result is :too_short | :wrong_length)
+    == any reading in readings { is_short(reading.national.bytes, reading.plan) }
+  claim (result is :too_long | :wrong_length)
+    == any reading in readings { is_long(reading.national.bytes, reading.plan) }
+
+  falls_short = readings.any(it => it.national.is_empty() or it.plan.allows_longer(it.national))
+  runs_long = readings.any(it => it.plan.allows_shorter(it.national))
+  match (falls_short, runs_long) {
     (true, true) => :wrong_length
     (true, false) => :too_short
     (false, true) => :too_long
@@ -262,4 +311,32 @@ spec fn lists(readings: [Reading], plan: Plan, national: Str) -> Bool {
   any reading in readings {
     reading.rank == :proper and reading.plan == plan and reading.national == national
   }
+}
+
+spec fn Reading.is_split_abroad(self, digits: [u8]) -> Bool {
+  code = @plan.country_code.bytes
+  rest_after(code, digits) == @national.bytes
+    or rest_after(code + @plan.domestic_prefix.bytes, digits) == @national.bytes
+}
+
+// Whether the readings include this one, of either rank, if there is one.
+spec fn covers(readings: [Reading], plan: Plan, rest: [u8]?) -> Bool {
+  if rest is some(national) {
+    any reading in readings { reading.plan == plan and reading.national.bytes == national }
+  }
+}
+
+// Whether the readings are just what each opening leaves of the digits.
+spec fn are_all_splits(readings: [Reading], written: Written, home: Plan, plans: [Plan]) -> Bool {
+  digits = written.digits.bytes
+  (every reading in readings {
+    plans.has(reading.plan) and any opening in openings(written, home, reading.plan) {
+      rest_after(opening, digits) == reading.national.bytes
+    }
+  })
+    and every plan in plans {
+      every opening in openings(written, home, plan) {
+        covers(readings, plan, rest_after(opening, digits))
+      }
+    }
 }

@@ -10,7 +10,7 @@ import ./numbers
 import ./plans { check }
 import ./rules {
   are_choices, are_sound, can_mean, have_clear_codes, have_fault, is_dialed,
-  is_plainly_international, is_allowed, lost_its_plus, lost_its_prefix,
+  is_plainly_international, is_right_misfit, is_allowed, lost_its_plus, lost_its_prefix,
 }
 import ./text_rules { digits_of, is_plain, is_plus }
 import ./written { plain_text_is_scanned, scan }
@@ -74,6 +74,11 @@ pub fn Reader.parse(self, text: Str) -> Number fails Problem {
 
   claim if fails :ambiguous(choices) {
     scan(text) returns written and are_choices(written, @home, @plans, choices)
+  }
+
+  // Too short and too long are told the right way round, and so is every other misfit.
+  claim if scan(text) returns written and fails problem and problem is not :ambiguous(_) {
+    is_right_misfit(written, @home, @plans, problem)
   }
 
   dialing.resolve(scan(text), @plans, @home)

@@ -1,7 +1,9 @@
 // Numbering plans, and the checks that a list of them has to pass before it's used.
 
+part proofs/plans
+
 import json { Json }
-import ./rules { are_sound, have_fault }
+import ./rules { Digits, are_sound, have_fault, is_long, is_short, is_valid }
 
 // How one region's numbers are dialed. Digits are held as text, since their opening zeros matter.
 pub data Plan {
@@ -58,6 +60,9 @@ internal fn Plan.allows(self, national: Str) -> Bool {
 // Whether more digits could make this a valid national number. A length only counts for leading
 // digits that fit in it.
 internal fn Plan.allows_longer(self, national: Str) -> Bool {
+  claim if national.size > 0 { result == is_short(national.bytes, self) }
+
+  proof every_fit_can_be_finished(self, national.bytes)
   @leading_digits.any(
     leading => (national.starts_with(leading) or leading.starts_with(national))
       and @lengths.any(length => length > national.size and length >= leading.size)
@@ -66,6 +71,9 @@ internal fn Plan.allows_longer(self, national: Str) -> Bool {
 
 // Whether it's a valid national number and then some more digits.
 internal fn Plan.allows_shorter(self, national: Str) -> Bool {
+  claim result == is_long(national.bytes, self)
+
+  proof every_fit_can_be_cut(self, national.bytes)
   @leading_digits.any(
     leading => national.starts_with(leading)
       and @lengths.any(length => max(leading.size, 1) <= length < national.size)

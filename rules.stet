@@ -1,7 +1,7 @@
 // The terms that the claims use. They say how a number is written out, where the code says how to
 // take one apart, and they call none of that code.
 
-import ./numbers { Number }
+import ./numbers { Number, Problem }
 import ./plans { Plan, PlanError }
 import ./written { Written }
 
@@ -191,4 +191,93 @@ pub spec fn are_choices(written: Written, home: Plan, plans: [Plan], choices: [N
   choices.size >= 2
     and choices[0] != choices[1]
     and every number in choices { can_mean(written, home, plans, number) }
+}
+
+// Whether a problem is the one to report for digits that spell no valid number.
+pub spec fn is_right_misfit(written: Written, home: Plan, plans: [Plan], problem: Problem) -> Bool {
+  short = stops_short(written, home, plans)
+  long = runs_over(written, home, plans)
+  match problem {
+    :too_short => short and not long
+    :too_long => long and not short
+    :wrong_length => short and long
+    :wrong_leading_digits => not (short or long or has_unknown_code(written, home, plans))
+    :unknown_country => not (short or long) and has_unknown_code(written, home, plans)
+    :ambiguous(_) | :unexpected(_) | :unclear_extension => false
+  }
+}
+
+// Whether it's a call abroad whose digits start like no plan's country code.
+pub spec fn has_unknown_code(written: Written, home: Plan, plans: [Plan]) -> Bool {
+  (written.has_plus or starts_with_exit(written, home)) and every plan in plans {
+    every opening in openings(written, home, plan) {
+      rest_after(opening, written.digits.bytes) is none
+    }
+  }
+}
+
+// Whether the digits stop before a valid number's spelling does.
+pub spec fn stops_short(written: Written, home: Plan, plans: [Plan]) -> Bool {
+  any plan in plans {
+    any opening in openings(written, home, plan) {
+      is_short(rest_after(opening, written.digits.bytes), plan)
+    }
+  }
+}
+
+// Whether the digits go on after a valid number's spelling has ended.
+pub spec fn runs_over(written: Written, home: Plan, plans: [Plan]) -> Bool {
+  any plan in plans {
+    any opening in openings(written, home, plan) {
+      is_long(rest_after(opening, written.digits.bytes), plan)
+    }
+  }
+}
+
+// What may come before a national number of this plan. Digits that start out as a call abroad are
+// only judged as one.
+pub spec fn openings(written: Written, home: Plan, plan: Plan) -> [[u8]] {
+  code = plan.country_code.bytes
+  code_and_prefix = code + plan.domestic_prefix.bytes
+  exit = home.exit_prefix.bytes
+  if written.has_plus { return [code, code_and_prefix] }
+  if starts_with_exit(written, home) { return [exit + code, exit + code_and_prefix] }
+  if plan.country_code != home.country_code { return [] }
+  [[], home.domestic_prefix.bytes, code, code_and_prefix]
+}
+
+// Whether the digits start with the home's exit prefix, as far as they go.
+pub spec fn starts_with_exit(written: Written, home: Plan) -> Bool {
+  home.exit_prefix.size > 0 and rest_after(home.exit_prefix.bytes, written.digits.bytes) is not none
+}
+
+// What follows an opening, which is nothing if the digits stop partway through it.
+pub spec fn rest_after(opening: [u8], digits: [u8]) -> [u8]? {
+  opaque
+  if opening.is_prefix_of(digits) { return digits[opening.size..] }
+  if digits.is_prefix_of(opening) { return [] }
+  none
+}
+
+// Taking off two openings in turn is the same as taking off both at once.
+pub proof fn rest_after_both(first: [u8], second: [u8], digits: [u8]) {
+  about rest_after(first + second, digits)
+  claim rest_after(first + second, digits)
+    == if rest_after(first, digits) is some(rest) { rest_after(second, rest) } else { none }
+}
+
+// Any number of digits, since a plan's lengths have no limit.
+pub spec data Digits { bytes: List<u8> }
+
+pub spec fn is_short(rest: [u8]?, plan: Plan) -> Bool {
+  opaque
+  rest is some(national)
+    and (national.size == 0 or any more: Digits {
+      more.bytes.size > 0 and is_valid(national + more.bytes, plan)
+    })
+}
+
+pub spec fn is_long(rest: [u8]?, plan: Plan) -> Bool {
+  opaque
+  rest is some(national) and any size in 0..national.size { is_valid(national[..size], plan) }
 }
