@@ -6,9 +6,10 @@ part proofs/dialing
 import ./numbers { Number, Problem }
 import ./plans { Plan }
 import ./rules {
-  are_choices, can_mean, dials_at_home, has_unknown_code, have_clear_codes, is_dialed,
-  is_plainly_international, is_long, is_right_misfit, is_short, is_valid, lacks_plus, lost_its_plus,
-  lost_its_prefix, openings, rest_after, runs_over, spells, starts_with_exit, stops_short,
+  are_choices, brackets_prefix, can_mean, dials_abroad, dials_at_home, has_no_repeats,
+  has_unknown_code, have_clear_codes, is_candidate, is_dialed, is_long, is_plainly_international,
+  is_preferred, is_right_misfit, is_short, is_valid, lacks_plus, lost_its_plus, lost_its_prefix,
+  openings, rest_after, runs_over, spells, spells_properly, starts_with_exit, stops_short,
 }
 import ./written { Span, Written }
 
@@ -45,6 +46,11 @@ pub fn resolve(written: Written, plans: [Plan], home: Plan) -> Number fails Prob
     is_right_misfit(written, home, plans, problem)
   }
 
+  claim every number: Number {
+    is_candidate(written, home, plans, number)
+      == if succeeds { result == number } else { fails :ambiguous(choices) and choices.has(number) }
+  }
+
   // With a plus sign, the answer comes from a function that isn't told the home.
   claim if written.has_plus {
     if succeeds {
@@ -55,12 +61,7 @@ pub fn resolve(written: Written, plans: [Plan], home: Plan) -> Number fails Prob
   }
 
   if written.has_plus {
-    proof all_splits_judge(
-      readings_from_abroad(written.digits, written, plans),
-      written,
-      home,
-      plans,
-    )
+    proof plus_readings_are_all(written, home, plans)
     return resolve_with_plus(written, plans)
   }
 
@@ -72,7 +73,10 @@ pub fn resolve(written: Written, plans: [Plan], home: Plan) -> Number fails Prob
   }
 
   at_home = readings_at_home(written, plans, home)
-  if choose_best(from_abroad + at_home, written) is some(number) { return number }
+  readings = from_abroad + at_home
+  prove are_all_readings(readings, written, home, plans)
+  proof best_are_candidates(readings, written, home, plans)
+  if choose_best(readings, written) is some(number) { return number }
   proof all_splits_judge(
     if after_exit is none { at_home } else { from_abroad },
     written,
@@ -105,6 +109,7 @@ fn readings_from_abroad(digits: Str, written: Written, plans: [Plan]) -> List<Re
     }
   }
 
+  claim are_ranked_abroad(result, digits, written, plans)
   claim every reading in result { reading.is_split_abroad(digits.bytes) }
   claim every plan in plans {
     if plan.country_code.size > 0 {
@@ -156,6 +161,7 @@ fn readings_at_home(written: Written, plans: [Plan], home: Plan) -> List<Reading
     }
   }
 
+  claim are_ranked_at_home(result, written, home, plans)
   claim if have_clear_codes(plans) and not starts_with_exit(written, home) {
     are_all_splits(result, written, home, plans)
   }
@@ -168,6 +174,14 @@ fn readings_at_home(written: Written, plans: [Plan], home: Plan) -> List<Reading
         if done.country_code.size > 0 and lacks_plus(written, home, done, national.bytes) {
           any reading in readings { reading.plan == done and reading.national == national }
         }
+      }
+    }
+
+    invariant every reading in readings {
+      national = reading.national.bytes
+      national.size == 0 or match reading.rank {
+        :proper => dials_at_home(written, home, reading.plan, national)
+        :loose => lacks_plus(written, home, reading.plan, national)
       }
     }
 
@@ -195,6 +209,12 @@ fn readings_at_home(written: Written, plans: [Plan], home: Plan) -> List<Reading
   // Digits that may have lost a domestic prefix could as well have lost a plus sign, so neither
   // reading outranks the other. In a home with no such prefix, they've lost nothing.
   if is_valid_as_is and not home.domestic_prefix.is_empty() {
+    prove lost_its_prefix(written, home, plans, Number {
+      country_code: home.country_code,
+      national: digits,
+      extension: written.extension,
+    })
+
     return readings.map(reading => Reading { ..reading, rank: :proper })
   }
 
@@ -225,6 +245,11 @@ fn after(opening: Str, digits: Str) -> Str? {
 }
 
 fn choose_best(readings: [Reading], written: Written) -> Number? fails Problem {
+  claim every number: Number {
+    is_best(readings, written, number)
+      == if succeeds { result == number } else { fails :ambiguous(choices) and choices.has(number) }
+  }
+
   choose(readings, :proper, written) else choose(readings, :loose, written)
 }
 
@@ -235,6 +260,7 @@ fn choose(readings: [Reading], rank: Rank, written: Written) -> Number? fails Pr
     fails :ambiguous(choices)
       and choices.size >= 2
       and choices[0] != choices[1]
+      and has_no_repeats(choices)
       and every number in choices { offers(readings, rank, written, number) }
   }
 
@@ -339,4 +365,93 @@ spec fn are_all_splits(readings: [Reading], written: Written, home: Plan, plans:
         covers(readings, plan, rest_after(opening, digits))
       }
     }
+}
+
+// Whether the readings offer the number at the best rank that offers any.
+spec fn is_best(readings: [Reading], written: Written, number: Number) -> Bool {
+  opaque
+  offers(readings, :proper, written, number)
+    or (offers(readings, :loose, written, number)
+      and not any other: Number { offers(readings, :proper, written, other) })
+}
+
+// Whether each reading with a domestic prefix is there, and is proper just if that's in brackets.
+spec fn are_ranked_abroad(
+  readings: [Reading],
+  digits: Str,
+  written: Written,
+  plans: [Plan],
+) -> Bool {
+  (every reading in readings {
+    if reading.rank == :proper and reading.national.size > 0 {
+      digits.bytes == reading.plan.country_code.bytes + reading.national.bytes
+        or brackets_prefix(written, reading.plan, reading.national.size)
+    }
+  })
+    and every plan in plans {
+      every national: Text {
+        if plan.country_code.size > 0
+            and digits.bytes
+              == plan.country_code.bytes + (plan.domestic_prefix.bytes + national.bytes) {
+          covers(readings, plan, national.bytes)
+            and if brackets_prefix(written, plan, national.size) { lists(readings, plan, national) }
+        }
+      }
+    }
+}
+
+// Whether each reading that lacks a plus sign is there, and is loose unless a prefix was lost too.
+spec fn are_ranked_at_home(
+  readings: [Reading],
+  written: Written,
+  home: Plan,
+  plans: [Plan],
+) -> Bool {
+  (every reading in readings {
+    if reading.rank == :proper and reading.national.size > 0 {
+      dials_at_home(written, home, reading.plan, reading.national.bytes)
+        or (lacks_plus(written, home, reading.plan, reading.national.bytes)
+          and any number: Number { lost_its_prefix(written, home, plans, number) })
+    }
+  })
+    and every plan in plans {
+      every national: Text {
+        if plan.country_code.size > 0 and lacks_plus(written, home, plan, national.bytes) {
+          covers(readings, plan, national.bytes)
+        }
+      }
+    }
+}
+
+// Whether the readings are just the accepted spellings, with the preferred ones ranked as proper.
+spec fn are_all_readings(readings: [Reading], written: Written, home: Plan, plans: [Plan]) -> Bool {
+  (every reading in readings {
+    reading.is_sound(written, home, plans)
+      and if reading.rank == :proper and reading.national.size > 0 {
+        ranks_as_proper(written, home, plans, reading.plan, reading.national.bytes)
+      }
+  })
+    and every plan in plans {
+      every national: Text {
+        (if spells(written, home, plan, national.bytes) { covers(readings, plan, national.bytes) })
+          and if ranks_as_proper(written, home, plans, plan, national.bytes) {
+            lists(readings, plan, national)
+          }
+      }
+    }
+}
+
+spec fn ranks_as_proper(
+  written: Written,
+  home: Plan,
+  plans: [Plan],
+  plan: Plan,
+  national: [u8],
+) -> Bool {
+  coded_with_prefix = plan.country_code.bytes + (plan.domestic_prefix.bytes + national)
+  spells_properly(written, home, plan, national)
+    or (dials_abroad(written, home, coded_with_prefix)
+      and brackets_prefix(written, plan, national.size))
+    or (lacks_plus(written, home, plan, national)
+      and any number: Number { lost_its_prefix(written, home, plans, number) })
 }

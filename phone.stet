@@ -9,8 +9,8 @@ import ./dialing
 import ./numbers
 import ./plans { check }
 import ./rules {
-  are_choices, are_sound, can_mean, have_clear_codes, have_fault, is_dialed,
-  is_plainly_international, is_right_misfit, is_allowed, lost_its_plus, lost_its_prefix,
+  are_choices, are_sound, can_mean, have_clear_codes, have_fault, is_allowed, is_candidate,
+  is_dialed, is_plainly_international, is_right_misfit, lost_its_plus, lost_its_prefix,
 }
 import ./text_rules { digits_of, is_plain, is_plus }
 import ./written { plain_text_is_scanned, scan }
@@ -74,6 +74,19 @@ pub fn Reader.parse(self, text: Str) -> Number fails Problem {
 
   claim if fails :ambiguous(choices) {
     scan(text) returns written and are_choices(written, @home, @plans, choices)
+  }
+
+  // The answer, or the choices, are just the candidates. So +44 (0)20 and +44 020 are never
+  // refused, and a loose spelling never makes a correct one ambiguous.
+  claim every number: Number {
+    if scan(text) returns written {
+      is_candidate(written, @home, @plans, number)
+        == if succeeds {
+          result == number
+        } else {
+          fails :ambiguous(choices) and choices.has(number)
+        }
+    }
   }
 
   // Too short and too long are told the right way round, and so is every other misfit.

@@ -186,11 +186,61 @@ pub spec fn lost_its_plus(written: Written, home: Plan, plans: [Plan], number: N
   }
 }
 
+// Whether a number is valid, and is dialed from abroad with its domestic prefix in brackets.
+pub spec fn has_bracketed_prefix(
+  written: Written,
+  home: Plan,
+  plans: [Plan],
+  number: Number,
+) -> Bool {
+  national = number.national.bytes
+  number.extension == written.extension and any plan in plans {
+    plan.country_code == number.country_code
+      and is_valid(national, plan)
+      and dials_abroad(
+        written,
+        home,
+        plan.country_code.bytes + (plan.domestic_prefix.bytes + national),
+      )
+      and brackets_prefix(written, plan, national.size)
+  }
+}
+
+// Whether brackets hold just as many digits as the domestic prefix, before the national number.
+pub spec fn brackets_prefix(written: Written, plan: Plan, national_size: Int) -> Bool {
+  any span in written.bracketed {
+    span.start + plan.domestic_prefix.size == span.end
+      and span.end + national_size == written.digits.size
+  }
+}
+
+// Whether a number is written in a way that ranks with the correct ones.
+pub spec fn is_preferred(written: Written, home: Plan, plans: [Plan], number: Number) -> Bool {
+  is_dialed(written, home, plans, number)
+    or has_bracketed_prefix(written, home, plans, number)
+    or (lost_its_plus(written, home, plans, number)
+      and any other: Number { lost_its_prefix(written, home, plans, other) })
+}
+
+// Whether a number has to be the answer, or one of the choices. A loose spelling counts only if no
+// preferred one fits.
+pub spec fn is_candidate(written: Written, home: Plan, plans: [Plan], number: Number) -> Bool {
+  opaque
+  is_preferred(written, home, plans, number)
+    or (can_mean(written, home, plans, number)
+      and not any other: Number { is_preferred(written, home, plans, other) })
+}
+
 // Whether there's a real choice to make, among numbers that the writer could have meant.
 pub spec fn are_choices(written: Written, home: Plan, plans: [Plan], choices: [Number]) -> Bool {
   choices.size >= 2
     and choices[0] != choices[1]
+    and has_no_repeats(choices)
     and every number in choices { can_mean(written, home, plans, number) }
+}
+
+pub spec fn has_no_repeats(numbers: [Number]) -> Bool {
+  every at, number in numbers { not numbers[..at].has(number) }
 }
 
 // Whether a problem is the one to report for digits that spell no valid number.

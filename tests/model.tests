@@ -174,6 +174,17 @@ test "every valid number reads back from how it prints" (home: Draw, other: Draw
   }
 }
 
+test "a domestic prefix in brackets never hides the number after it" (home: Draw, other: Draw) {
+  plans = [home.plan("home"), other.plan("other")]
+  reader = Reader.new(plans, "home")
+  for _, numbers in model_of([plans[1]], plans[0]).proper {
+    for number in numbers {
+      text = "+{number.country_code} ({other.domestic.digits}) {number.national}"
+      expect meanings(reader, text).has(number)
+    }
+  }
+}
+
 fn problem_with(reader: Reader, text: Str) -> Problem? {
   _ = reader.parse(text) catch problem { return problem }
   none
