@@ -5,12 +5,14 @@ pub module
 // Contact lists hold anything, and one odd entry mustn't end the caller's program.
 must not panic
 
+part proofs/phone
+
 import ./dialing
 import ./numbers
 import ./plans { check }
 import ./rules {
   are_choices, are_sound, can_mean, have_clear_codes, have_fault, is_allowed, is_candidate,
-  is_dialed, is_plainly_international, is_right_misfit, lost_its_plus, lost_its_prefix,
+  is_dialed, is_plainly_international, is_right_misfit, lost_its_plus, lost_its_prefix, owns,
 }
 import ./text_rules { digits_of, is_plain, is_plus }
 import ./written { plain_text_is_scanned, scan }
@@ -41,6 +43,9 @@ pub fn Reader.new(plans: [Plan], home: Str) -> Reader fails PlanError {
 
 // Returns the one number that the text can mean, or fails and says why there isn't just one.
 pub fn Reader.parse(self, text: Str) -> Number fails Problem {
+  claim terminates
+  claim if scan(text) fails problem { fails reported and reported == problem }
+
   // The number is valid, and only dialing instructions were taken off it.
   claim if succeeds { can_mean(scan(text), @home, @plans, result) }
 
@@ -100,9 +105,19 @@ pub fn Reader.parse(self, text: Str) -> Number fails Problem {
 // Returns the regions that a number belongs to, in the order of their plans. Where several plans
 // allow it, the longest leading digits win, so a plan can carve its area codes out of another's.
 pub fn Reader.regions(self, number: Number) -> List<Text> {
+  claim result == @plans.filter(plan => owns(@plans, plan, number)).map(plan => plan.region)
+  claim result.is_empty() == not is_allowed(@plans, number)
+
   owners =
     @plans.filter(it => it.country_code == number.country_code and it.allows(number.national))
   longest = owners.filter_map(plan => plan.leading_size(number.national)).max() else return []
+  proof filter_twice(
+    @plans,
+    it => it.country_code == number.country_code and it.allows(number.national),
+    plan => plan.leading_size(number.national) == longest,
+    plan => owns(@plans, plan, number),
+  )
+
   owners.filter(plan => plan.leading_size(number.national) == longest).map(plan => plan.region)
 }
 

@@ -82,6 +82,14 @@ internal fn Plan.allows_shorter(self, national: Str) -> Bool {
 
 // The size of the longest leading digits that a national number starts with, if it has any.
 internal fn Plan.leading_size(self, national: Str) -> Int? {
+  claim if result is some(size) {
+    any it in @leading_digits { national.starts_with(it) and it.size == size }
+  }
+
+  claim every leading in @leading_digits {
+    if national.starts_with(leading) { result is some(size) and leading.size <= size }
+  }
+
   matches = @leading_digits.filter(leading => national.starts_with(leading))
   matches.map(leading => leading.size).max()
 }

@@ -91,9 +91,7 @@ pub spec fn is_valid(national: [u8], plan: Plan) -> Bool {
 }
 
 pub spec fn is_allowed(plans: [Plan], number: Number) -> Bool {
-  any plan in plans {
-    plan.country_code == number.country_code and is_valid(number.national.bytes, plan)
-  }
+  any plan in plans { allows(plan, number) }
 }
 
 // Whether the digits are a correct way to dial a national number of this plan from home.
@@ -330,4 +328,24 @@ pub spec fn is_short(rest: [u8]?, plan: Plan) -> Bool {
 pub spec fn is_long(rest: [u8]?, plan: Plan) -> Bool {
   opaque
   rest is some(national) and any size in 0..national.size { is_valid(national[..size], plan) }
+}
+
+// Whether a plan allows a number, and no other that does has longer leading digits for it.
+pub spec fn owns(plans: [Plan], plan: Plan, number: Number) -> Bool {
+  national = number.national.bytes
+  allows(plan, number) and every other in plans {
+    if allows(other, number) {
+      every theirs in other.leading_digits {
+        if theirs.bytes.is_prefix_of(national) {
+          any ours in plan.leading_digits {
+            ours.bytes.is_prefix_of(national) and ours.size >= theirs.size
+          }
+        }
+      }
+    }
+  }
+}
+
+spec fn allows(plan: Plan, number: Number) -> Bool {
+  plan.country_code == number.country_code and is_valid(number.national.bytes, plan)
 }
