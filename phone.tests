@@ -230,3 +230,28 @@ test "digits that stop partway through a prefix are too short" {
   expect read_in("US", each("0", "01")) fails :too_short
   expect read_in("GB", "4") fails :too_short
 }
+
+test "each problem has its own message" {
+  texts = ["020 7946", "020 7946 09580", "+683 40021", "060 7946 0958", "+33 1", "020 79?", "020 x"]
+  messages = texts.map(text => read_in("GB", text) catch problem { "{problem}" })
+  expect messages == [
+    "the number is too short",
+    "the number is too long",
+    "the number has too few or too many digits",
+    "no number in that country starts with those digits",
+    "there's no plan for that country code",
+    "unexpected character '?'",
+    "the extension is unclear",
+  ]
+}
+
+// Work that grew with the square of the size would run past the time limit.
+test "a very long entry is read like any other" {
+  size = 200_000
+  expect read_in("GB", "020{"7".repeat(size)}") fails :too_long
+  expect read_in("GB", "(2)".repeat(size)) fails :unclear_extension
+  expect read_in("GB", "{"+( ".repeat(size)}44 20 7946 0958") == "+442079460958"
+  expect read_in("GB", "020 7946 0958 {"x".repeat(size)}1") fails :unexpected('x')
+  expect read_in("GB", "020 7946 0958 x{"1".repeat(size)}")
+    == "+442079460958;ext={"1".repeat(size)}"
+}
