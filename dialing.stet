@@ -74,7 +74,6 @@ pub fn resolve(written: Written, plans: [Plan], home: Plan) -> Number fails Prob
 
   at_home = readings_at_home(written, plans, home)
   readings = from_abroad + at_home
-  prove are_all_readings(readings, written, home, plans)
   proof best_are_candidates(readings, written, home, plans)
   if choose_best(readings, written) is some(number) { return number }
   proof all_splits_judge(

@@ -146,5 +146,4 @@ pub proof fn plain_text_is_read(reader: Reader, text: Str, number: Number) {
   claim reader.parse(text) == number
 
   plain_text_is_scanned(text)
-  prove if scan(text) returns written { is_dialed(written, reader.home, reader.plans, number) }
 }

@@ -225,6 +225,7 @@ fn bracketed_in(chars: [Char]) -> List<Span> {
       if is_open_at(chars[..at], start) { opened_at == start }
     }
 
+    // The spans so far are those of the text so far.
     invariant every span: Span { spans.has(span) == is_bracketed(chars[..at], span) }
     invariant every i, span in spans {
       span.end <= digit_count and (span.end < digit_count or i == spans.size - 1)

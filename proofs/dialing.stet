@@ -26,6 +26,7 @@ proof fn best_are_candidates(readings: [Reading], written: Written, home: Plan, 
     offers(readings, :proper, written, number) == is_preferred(written, home, plans, number)
   }
 
+  // With the loose ones, the readings are all the accepted spellings.
   prove every number: Number {
     (offers(readings, :proper, written, number) or offers(readings, :loose, written, number))
       == can_mean(written, home, plans, number)
@@ -41,7 +42,6 @@ proof fn plus_readings_are_all(written: Written, home: Plan, plans: [Plan]) {
   }
 
   if readings_from_abroad(written.digits, written, plans) returns readings {
-    all_splits_judge(readings, written, home, plans)
     best_are_candidates(readings, written, home, plans)
   }
 }

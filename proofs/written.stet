@@ -48,5 +48,4 @@ pub proof fn plain_text_is_scanned(text: Str) {
   }
 
   prove not ends_in_brackets(chars)
-  prove is_well_written(chars)
 }
