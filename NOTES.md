@@ -26,10 +26,14 @@
   prefix, they may still be a national number that lacks it.
 - A domestic call reaches every region that shares the home's country code.
 - Digits after only a space, a dash or a slash are part of the main number, as in 030 123456-78.
+  The wave dashes 〜 and 〰 count as tildes and not as dashes, so they're refused.
 - An extension keeps its opening zeros, and numbers with different extensions aren't equal.
 - A comma with a space after it doesn't start an extension, since it's more likely part of a list.
 - Empty text is too short, and so are digits that stop partway through a prefix or a country code.
-- A bracket with no partner is ignored, and so is a second plus sign before the first digit.
+- A length counts only for the leading digits that fit in it. With 88888 and the lengths 4 and 7,
+  8888 is too short.
+- A bracket with no partner is ignored, and so is a second plus sign before the first digit. Where
+  brackets nest, only the innermost are partners.
 - A country code can't start with 0 or with another plan's code. Write Anguilla as code 1, with the
   leading digits 264.
 - A region has one plan, with at least one length and one entry of leading digits. Its domestic

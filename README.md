@@ -80,12 +80,24 @@ A lost plus sign can still give another number, with no warning:
   they stand, a correct spelling with that prefix wins.
 
 ## What's proved
-For any plans and any text:
-- Nothing panics.
-- Every digit is taken as part of the main number or of the extension. No digit that follows an
-  ASCII letter, `#`, `*`, `~`, `,` or `;` is in the main number. An opening `tel:` is set aside first.
+These hold for any plans and any text. The claims are in phone.stet and written.stet, and their
+terms are in rules.stet and text_rules.stet.
 
-Once the text has been split into a plus sign, digits and an extension:
+**Plans**
+- `Reader.new` accepts plans just when they're sound and one of them is the home's. A refusal names
+  a fault that they really have.
+
+**The text**
+- Nothing panics, and `parse` always ends.
+- Only an opening `tel:` is set aside. The rest gets past `:unexpected` and `:unclear_extension`
+  just when it's digits and punctuation, with no plus sign after a digit and no bracketed group at
+  the end (unless that has all the digits), and then perhaps a known label and one run of digits.
+- Every digit goes to the main number or to the extension, once and in order. Only digits, plus
+  signs, brackets and spacing can come before a digit of the main number, so a label in any script
+  ends it. Spacing means spaces, dots, slashes, dashes and invisible marks.
+- The plus sign and the bracketed groups that are found are just those of the text.
+
+**The number,** for text that gets that far
 - A number that's returned is valid by one of the plans. Only a country code and the plans' prefixes
   were taken off its front, so a zero goes only if it's in one of those.
 - A correct spelling of a valid number gives that number, or is reported as ambiguous with that
@@ -93,11 +105,29 @@ Once the text has been split into a plus sign, digits and an extension:
   homes.
 - If the digits are one valid number with the home's country code and no plus sign, and another that
   lacks the home's domestic prefix, the text is ambiguous, with both among the choices.
+- The answer, or the list of choices, has just the numbers that "What it reads" gives for correct
+  spellings, loose ones and `(0)`. An ambiguous number has at least two choices, each listed once.
 - With a plus sign and no brackets, a correct spelling always gives that number.
-- An ambiguous number has at least two different choices, and each is a valid reading.
+- Any other refusal is `:too_short` if the digits stop before a valid spelling ends, or before any
+  national number starts. It's `:too_long` if they go on after one, and `:wrong_length` if they do
+  both. Otherwise it's `:unknown_country` for a call abroad that matches no code, or else
+  `:wrong_leading_digits`. Digits that start like the exit prefix are judged only as a call abroad.
 
-These are only tested: which punctuation, labels and `tel:` links are accepted, finding the plus
-sign and the brackets, when else loose spellings and `(0)` apply, that no choice is listed twice,
-which other problem is reported, which plans are refused, printing, and `regions`. tests/model.tests
-compares the reader with a model that writes out every spelling of every number, in small generated
-plans.
+**From the text to the answer**
+- With the same plans, text with a plus sign gives the same number, choices or problem in every
+  home.
+- A plus sign and then a valid number's digits, with any spacing, always give that number.
+- `regions` lists just the plans that allow the number with the longest leading digits, in order.
+
+## Where the proofs stop
+- They don't say that your plans match the real ones, or what the writer meant. An extension that
+  follows only spacing, or a bracket with no partner, is read as part of the main number.
+- Unicode's tables say which characters are digits, spaces, dashes and invisible. That no visible
+  letter counts as spacing, apart from `ー`, is tested for every character, and isn't proved.
+- They don't limit time or memory. Entries of several hundred kilobytes are tested.
+
+These are only tested: printing, that a printed number reads back, `tel:` in capitals or with spaces
+around it, the choice between `:unexpected` and `:unclear_extension` and which character is blamed,
+and reading plans from JSON. No rule is left to a check at run time. tests/model.tests also compares
+the answers and the refusals with a model that writes out every spelling of every number, in small
+generated plans.

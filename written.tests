@@ -40,6 +40,10 @@ test "bracketed groups are found by their digits" {
   expect scan(each("020) 7946", "(020 7946", "(+)44 20")).bracketed.is_empty()
 }
 
+test "where brackets nest, only the innermost are partners" {
+  expect scan("(+44 (0)20) 7946").bracketed == [Span { start: 2, end: 3 }]
+}
+
 test "an extension can be labeled in many ways" {
   tail = each(
     "x45",
