@@ -202,6 +202,15 @@ test "an extension doesn't make up for missing digits, or make a number too long
   expect read_in("IT", "06 1234 x5678") == "+39061234;ext=5678"
 }
 
+test "an extension in brackets stays out of the main number, however the brackets end" {
+  tail = each("(12,13)", "(12;13)", "(12 x3)", "(12", "[12", "(1(2)3)", "(()12)")
+  expect read_in("DE", "030 123456 {tail}") fails :unclear_extension
+}
+
+test "an extension in a bracket that's never closed doesn't make up for missing digits" {
+  expect read_in("US", "212 555 01 (23") fails :unclear_extension
+}
+
 test "each choice for an ambiguous number has the extension" {
   expect choices_in("BY", "8 201 234 567 x9") == ["+375201234567;ext=9", "+3758201234567;ext=9"]
 }
