@@ -207,6 +207,25 @@ test "an extension in brackets stays out of the main number, however the bracket
   expect read_in("DE", "030 123456 {tail}") fails :unclear_extension
 }
 
+// What someone might put in brackets after a number. Its own brackets are in pairs, or left open.
+table Aside | text: Str {
+  digits    | "12"
+  space     | " "
+  slash     | "/"
+  pause     | ","
+  label     | "x"
+  group     | "(3)"
+  empty     | "[]"
+  open      | "("
+}
+
+test "nothing in brackets after a number changes it" (asides: List<Aside>, is_closed: Bool) {
+  inside = asides.map(it => it.text).join("")
+  text = "030 123456 {each("(", "[", "（")}{inside}{if is_closed { ")" } else { "" }}"
+  number = Reader.new(world, "DE").parse(text) catch :unclear_extension | :unexpected(_) { return }
+  expect number.country_code == "49" and number.national == "30123456"
+}
+
 test "an extension in a bracket that's never closed doesn't make up for missing digits" {
   expect read_in("US", "212 555 01 (23") fails :unclear_extension
 }

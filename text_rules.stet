@@ -84,10 +84,13 @@ pub spec fn is_open_at(chars: [Char], digit_count: Int) -> Bool {
     and digits_of(chars[..at]).size == digit_count
 }
 
-// Whether the last digits are in brackets that the first digit isn't in.
+// Whether a bracket that opens after the first digit is still open at the last. It may close later,
+// or never.
 pub spec fn ends_in_brackets(chars: [Char]) -> Bool {
-  any span: Span {
-    is_bracketed(chars, span) and span.start > 0 and span.end == digits_of(chars).size
+  first = chars.find_where(is_digit) else return false
+  last = chars.find_last_where(is_digit) else return false
+  any at in first..last {
+    chars[at..last].count(is_open) > chars[at..last].count(is_close)
   }
 }
 

@@ -76,13 +76,14 @@ pub fn scan(text: Str) -> Written fails Problem {
     }
   }
 
-  // The bracketed groups are those of the text, and one at the end never joins the main number.
+  // The bracketed groups are those of the text.
   claim if succeeds {
     every span: Span {
       result.bracketed.has(span) == is_bracketed(main_part(all), span)
     }
   }
 
+  // Digits in brackets at the end never join the main number, however the brackets close.
   claim if succeeds { not ends_in_brackets(main_part(all)) }
 
   // The main part ends at anything unfamiliar, so even a label that isn't known here keeps an
