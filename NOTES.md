@@ -32,8 +32,10 @@
 - Empty text is too short, and so are digits that stop partway through a prefix or a country code.
 - A length counts only for the leading digits that fit in it. With 88888 and the lengths 4 and 7,
   8888 is too short.
-- A bracket with no partner is ignored, and so is a second plus sign before the first digit. Where
-  brackets nest, only the innermost are partners.
+- A bracket that opens among the digits and is never closed may hold an extension, so even
+  +1 (212 555-0123 is refused. Any other bracket with no partner is ignored, and so is a second plus
+  sign before the first digit.
+- Where brackets nest, only the innermost pair can mark a domestic prefix.
 - A country code can't start with 0 or with another plan's code. Write Anguilla as code 1, with the
   leading digits 264.
 - A region has one plan, with at least one length and one entry of leading digits. Its domestic

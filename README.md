@@ -52,7 +52,7 @@ fewer numbers are ambiguous.
 | `:wrong_length` | It could have either too few or too many, as when it's between two valid lengths. |
 | `:wrong_leading_digits`, `:unknown_country` | No plan has numbers that start that way. |
 | `:unexpected(char)` | There's a word or a sign that isn't understood. Nothing is skipped silently. |
-| `:unclear_extension` | A label isn't followed by one run of digits, or the number ends in a bracketed group. |
+| `:unclear_extension` | A label isn't followed by one run of digits, or the number ends inside brackets, as `030 123456 (12)` and `030 123456 (12` do. |
 
 ## What it reads
 - **Correct spellings:** `+44 20…`, the home's exit prefix and then `44 20…`, and at home, `020…`
@@ -90,8 +90,9 @@ terms are in rules.stet and text_rules.stet.
 **The text**
 - Nothing panics, and `parse` always ends.
 - Only an opening `tel:` is set aside. The rest gets past `:unexpected` and `:unclear_extension`
-  just when it's digits and punctuation, with no plus sign after a digit and no bracketed group at
-  the end (unless that has all the digits), and then perhaps a known label and one run of digits.
+  just when it's digits and punctuation, and then perhaps a known label and one run of digits. No
+  plus sign may follow a digit, and a bracket that opens after the first digit has to close before
+  the main number's last.
 - Every digit goes to the main number or to the extension, once and in order. Only digits, plus
   signs, brackets and spacing can come before a digit of the main number, so a label in any script
   ends it. Spacing means spaces, dots, slashes, dashes and invisible marks.
@@ -120,8 +121,9 @@ terms are in rules.stet and text_rules.stet.
 - `regions` lists just the plans that allow the number with the longest leading digits, in order.
 
 ## Where the proofs stop
-- They don't say that your plans match the real ones, or what the writer meant. An extension that
-  follows only spacing, or a bracket with no partner, is read as part of the main number.
+- They don't say that your plans match the real ones, or what the writer meant. An extension with
+  no label is read as part of the main number, unless it's inside a bracket at the end. So
+  `030 123456 12`, `030 123456 12)` and `030 123456 (1) 2` all give +493012345612.
 - Unicode's tables say which characters are digits, spaces, dashes and invisible. That no visible
   letter counts as spacing, apart from `ー`, is tested for every character, and isn't proved.
 - They don't limit time or memory. Entries of several hundred kilobytes are tested.

@@ -100,11 +100,8 @@ pub fn scan(text: Str) -> Written fails Problem {
     extension: if end < chars.size { extension_in(chars[end..]) } else { none },
   }
 
-  // In 030 123456 (12), the last digits may well be an extension.
-  if written.bracketed.last() is some(span) and span.start > 0 and span.end == written.digits.size {
-    fail :unclear_extension
-  }
-
+  // In 030 123456 (12) or 030 123456 (12,13), the 12 may well be an extension.
+  if is_last_digit_in_brackets(main) { fail :unclear_extension }
   written
 }
 
@@ -206,21 +203,42 @@ fn digits_in(chars: [Char]) -> Text {
   digits
 }
 
-// A bracket with no partner is ignored, since it changes no digit.
+// A bracket that opens before the first digit doesn't count, since it may hold the whole number.
+fn is_last_digit_in_brackets(chars: [Char]) -> Bool {
+  claim result == ends_in_brackets(chars)
+
+  first = chars.find_where(c => mark(c) is :digit) else return false
+  last = chars.find_last_where(c => mark(c) is :digit) else return false
+  var unmatched_closes = 0
+  for at in reverse first..last {
+    invariant unmatched_closes == chars[at..last].count(is_close) - chars[at..last].count(is_open)
+    invariant every start in at..last {
+      chars[start..last].count(is_open) <= chars[start..last].count(is_close)
+    }
+
+    match mark(chars[at]) {
+      :open if unmatched_closes == 0 => {
+        prove chars[at..last].count(is_open) > chars[at..last].count(is_close)
+        return true
+      }
+      :open => unmatched_closes -= 1
+      :close => unmatched_closes += 1
+      :digit | :plus | :spacer | :other => {}
+    }
+  }
+
+  false
+}
+
+// Only an innermost pair of brackets makes a group.
 fn bracketed_in(chars: [Char]) -> List<Span> {
   claim every span: Span { result.has(span) == is_bracketed(chars, span) }
-  claim ends_in_brackets(chars)
-    == (result.last() is some(last) and last.start > 0 and last.end == digits_of(chars).size)
 
   var spans = List<Span>(), digit_count = 0
   var opened_at: Size? = none
   for at, c in chars {
     invariant digit_count == digits_of(chars[..at]).size
-    invariant if opened_at is some(start) {
-      start <= digit_count
-        and is_open_at(chars[..at], start)
-        and every span in spans { span.end <= start }
-    }
+    invariant if opened_at is some(start) { is_open_at(chars[..at], start) }
 
     invariant every start: Size {
       if is_open_at(chars[..at], start) { opened_at == start }
@@ -228,9 +246,6 @@ fn bracketed_in(chars: [Char]) -> List<Span> {
 
     // The spans so far are those of the text so far.
     invariant every span: Span { spans.has(span) == is_bracketed(chars[..at], span) }
-    invariant every i, span in spans {
-      span.end <= digit_count and (span.end < digit_count or i == spans.size - 1)
-    }
 
     match mark(c) {
       :digit => digit_count += 1

@@ -113,3 +113,20 @@ test "digits in brackets at the end may be an extension" {
   expect scan(each("030 123456 (12)", "(030) 123456 [12] ()")) fails :unclear_extension
   expect scan("(030 123456)").digits == "030123456"
 }
+
+test "a bracket that's closed before the last digit, or opens before the first, is no extension" {
+  text = each(
+    "+44 ((0)20) 7946 0958",
+    "(+44 (0)20 7946 0958)",
+    "((+44) 020 7946 0958",
+    "+44 020) 7946 0958)",
+    "+44 (020) 7946 0958 (",
+    "(+44 (020) 7946 0958 x12)",
+  )
+
+  expect scan(text).digits == "4402079460958"
+}
+
+test "an area code whose bracket is never closed can't be told from an extension" {
+  expect scan("+1 (212 555-0123") fails :unclear_extension
+}

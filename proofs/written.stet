@@ -47,5 +47,9 @@ pub proof fn plain_text_is_scanned(text: Str) {
     if is_plus(c) { at == 0 }
   }
 
+  prove every span: Span { not is_bracketed(chars, span) }
   prove not ends_in_brackets(chars)
+  if scan(text) returns written {
+    if written.bracketed.first() is some(span) { prove is_bracketed(chars, span) }
+  }
 }
