@@ -94,6 +94,15 @@ pub spec fn ends_in_brackets(chars: [Char]) -> Bool {
   }
 }
 
+// Whether each opening bracket among the digits is followed by a closing one, and then by a digit.
+pub spec fn leaves_each_bracket(chars: [Char]) -> Bool {
+  every at, c in chars {
+    if is_open(c) and chars[..at].any(is_digit) and chars[at..].any(is_digit) {
+      any close in at..chars.size { is_close(chars[close]) and chars[close..].any(is_digit) }
+    }
+  }
+}
+
 // Whether a character may come before a digit of the main number.
 pub spec fn is_in_main(c: Char) -> Bool {
   is_digit(c) or is_plus(c) or is_open(c) or is_close(c) or is_gap(c)

@@ -8,7 +8,7 @@ import ./numbers { Problem }
 import ./text_rules {
   could_start_extension, digits_of, ends_in_brackets, has_no_late_plus, is_bracketed, is_close,
   is_digit, is_extension, is_gap, is_in_main, is_in_scheme, is_label, is_open, is_open_at, is_plain,
-  is_plus, is_well_written, main_part, word_of,
+  is_plus, is_well_written, leaves_each_bracket, main_part, word_of,
 }
 
 pub data Written {
@@ -85,6 +85,7 @@ pub fn scan(text: Str) -> Written fails Problem {
 
   // Digits in brackets at the end never join the main number, however the brackets close.
   claim if succeeds { not ends_in_brackets(main_part(all)) }
+  claim if succeeds { leaves_each_bracket(main_part(all)) }
 
   // The main part ends at anything unfamiliar, so even a label that isn't known here keeps an
   // extension's digits out of it.
@@ -102,6 +103,7 @@ pub fn scan(text: Str) -> Written fails Problem {
 
   // In 030 123456 (12) or 030 123456 (12,13), the 12 may well be an extension.
   if is_last_digit_in_brackets(main) { fail :unclear_extension }
+  proof each_bracket_is_left(main)
   written
 }
 

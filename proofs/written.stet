@@ -24,6 +24,22 @@ proof fn scheme_is_whole_chars(text: Str, rest: Str) {
   ascii_opening(text.bytes, size)
 }
 
+proof fn each_bracket_is_left(chars: [Char]) {
+  require not ends_in_brackets(chars)
+  claim leaves_each_bracket(chars)
+
+  first = chars.find_where(is_digit) else return
+  last = chars.find_last_where(is_digit) else return
+  prove every at in first..last {
+    if is_open(chars[at]) {
+      any close in at..last { is_close(chars[close]) }
+    }
+  } by {
+    prove chars[at..last].count(is_open) > 0
+    prove chars[at..last].count(is_close) > 0
+  }
+}
+
 pub proof fn plain_text_is_scanned(text: Str) {
   spec chars = text.char_list()
 
