@@ -254,6 +254,11 @@ test "a number that no plan allows has no region" {
   expect reader.regions(Number { country_code: "44", national: "207946" }).is_empty()
 }
 
+test "a number that was built with anything but digits has no region" {
+  national = each("20 7946 09", "2abcdefghi", "207946;x=1", "20794609٥")
+  expect Reader.new(world, "GB").regions(Number { country_code: "44", national }).is_empty()
+}
+
 test "digits that stop partway through a prefix are too short" {
   expect read_in("US", each("0", "01")) fails :too_short
   expect read_in("GB", "4") fails :too_short
