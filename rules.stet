@@ -346,6 +346,8 @@ pub spec fn owns(plans: [Plan], plan: Plan, number: Number) -> Bool {
   }
 }
 
+// A caller can put any text in a Number, and a plan's lengths count only digits.
 spec fn allows(plan: Plan, number: Number) -> Bool {
-  plan.country_code == number.country_code and is_valid(number.national.bytes, plan)
+  national = number.national.bytes
+  plan.country_code == number.country_code and are_digits(national) and is_valid(national, plan)
 }
