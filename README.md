@@ -39,7 +39,7 @@ demo/main.stet loads its plans from JSON, and finds the duplicates in a contact 
 |-|-|
 | `Reader.new(plans, home)` | Checks the plans, and fails with a `PlanError` that names a bad one. |
 | `reader.parse(text)` | Returns a `Number { country_code, national, extension }`, which you can compare, print and use as a key. Otherwise it fails with a `Problem`. |
-| `reader.regions(number)` | Lists the regions that a number belongs to. Where they share a country code, the longest leading digits win, and a tie lists them all. |
+| `reader.regions(number)` | Lists the regions that a number belongs to. Where they share a country code, the longest leading digits win, and a tie lists them all. A number that you build has none unless its `national` is all ASCII digits. |
 
 In a plan, a prefix is `""` if the region has none. `leading_digits` and `lengths` describe the
 national number, without any prefix. The more exact they are, the more mistakes are caught, and the

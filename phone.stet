@@ -9,7 +9,7 @@ part proofs/phone
 
 import ./dialing
 import ./numbers
-import ./plans { check }
+import ./plans { check, is_digits }
 import ./rules {
   are_choices, are_sound, can_mean, have_clear_codes, have_fault, is_allowed, is_candidate,
   is_dialed, is_plainly_international, is_right_misfit, lost_its_plus, lost_its_prefix, owns,
@@ -107,6 +107,9 @@ pub fn Reader.parse(self, text: Str) -> Number fails Problem {
 pub fn Reader.regions(self, number: Number) -> List<Text> {
   claim result == @plans.filter(plan => owns(@plans, plan, number)).map(plan => plan.region)
   claim result.is_empty() == not is_allowed(@plans, number)
+
+  // The caller may have built the number, and put anything in it.
+  if not is_digits(number.national) { return [] }
 
   owners =
     @plans.filter(it => it.country_code == number.country_code and it.allows(number.national))

@@ -50,7 +50,7 @@ PlanError is Shown {
   }
 }
 
-// Whether a national number, with no prefixes, is valid in this region.
+// Whether these digits, with no prefixes, are a valid national number in this region.
 internal fn Plan.allows(self, national: Str) -> Bool {
   not national.is_empty()
     and @lengths.has(national.size)
@@ -142,4 +142,4 @@ fn Plan.code_extends(self, other: Plan) -> Bool {
   @country_code != other.country_code and @country_code.starts_with(other.country_code)
 }
 
-fn is_digits(text: Str) -> Bool { text.bytes.all(byte => byte.is_digit()) }
+internal fn is_digits(text: Str) -> Bool { text.bytes.all(byte => byte.is_digit()) }
