@@ -278,6 +278,17 @@ test "each problem has its own message" {
   ]
 }
 
+test "a message names a control character by its code, and never holds one" {
+  expect "{Problem.unexpected('\u{1b}')}" == "unexpected character U+001B"
+
+  reader = Reader.new(world, "GB")
+  for code in 0..0xa0 {
+    c = Char(u8(code))
+    message = reader.parse("020 7946 0958{c}").text() catch problem { "{problem}" }
+    expect message.bytes.all(byte => byte is ' '..='~')
+  }
+}
+
 // Work that grew with the square of the size would run past the time limit.
 test "a very long entry is read like any other" {
   size = 200_000
