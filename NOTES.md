@@ -36,6 +36,7 @@
   +1 (212 555-0123 is refused. Any other bracket with no partner is ignored, and so is a second plus
   sign before the first digit.
 - Where brackets nest, only the innermost pair can mark a domestic prefix.
+- A message gives a control character by its code, such as U+001B, so it's safe to print.
 - A country code can't start with 0 or with another plan's code. Write Anguilla as code 1, with the
   leading digits 264.
 - A region has one plan, with at least one length and one entry of leading digits. Its domestic
