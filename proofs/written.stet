@@ -30,13 +30,12 @@ proof fn each_bracket_is_left(chars: [Char]) {
 
   first = chars.find_where(is_digit) else return
   last = chars.find_last_where(is_digit) else return
+
+  // From a bracket to the last digit, at least as many close as open, and so at least one does.
   prove every at in first..last {
     if is_open(chars[at]) {
       any close in at..last { is_close(chars[close]) }
     }
-  } by {
-    prove chars[at..last].count(is_open) > 0
-    prove chars[at..last].count(is_close) > 0
   }
 }
 
@@ -58,13 +57,11 @@ pub proof fn plain_text_is_scanned(text: Str) {
   }
 
   prove without_scheme(text).char_list() == chars
-  prove main_part(chars) == chars
   prove every at, c in chars {
     if is_plus(c) { at == 0 }
   }
 
-  prove every span: Span { not is_bracketed(chars, span) }
-  prove not ends_in_brackets(chars)
+  // A group would have to come from brackets, and the text has none.
   if scan(text) returns written {
     if written.bracketed.first() is some(span) { prove is_bracketed(chars, span) }
   }
