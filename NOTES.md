@@ -5,6 +5,21 @@
   home's country code is looked for. So in Germany, 44 20 7946 0958 is read as +49442079460958, with
   no warning. The cost of looking for every code is that 171 12345678, a German mobile that lost its
   0, would be ambiguous with +1 711 234 5678.
+- Should some spacing end the main number? Here none does, so rule 3 needs a label or a bracket. In
+  Germany, 030 123456 with 12 after a slash, a tab or a line break is +493012345612, and a
+  spreadsheet's 30123456.0 gains a 0. Refusing those would also refuse 030/123456, or a number that
+  was wrapped over two lines.
+- Should a second number be refused when it looks like an extension? Here 030123456;030654321 is one
+  number, with the extension 030654321. Refusing it would also refuse a long PIN after a pause.
+- Should a domestic prefix after the country code need brackets? Here it doesn't, so Russia's
+  +7 843 123 45 678, which has a digit too many, loses its 8 and is read as +74312345678. Otherwise
+  it would be too long, but +44 020 7946 0958 would be refused.
+- Should a lost plus sign be a choice where the home's country code starts like one of its prefixes?
+  Here the correct spelling wins. With the code 20 and the domestic prefix 2, 20 1234 is +2001234,
+  even if +201234 is valid too.
+- Should a plan be refused if its leading digits are longer than all its lengths? Here it's accepted,
+  and numbers that start that way are refused. Refusing the plan would show the slip at once, but
+  would stop every other country from being read too.
 
 ## Rules that always hold
 1. However I dial a number, at home or from abroad, I get the same value or I'm asked to choose.
@@ -25,8 +40,8 @@
 - Digits that start with the home's exit prefix aren't a domestic call. Where the home has a domestic
   prefix, they may still be a national number that lacks it.
 - A domestic call reaches every region that shares the home's country code.
-- Digits after only a space, a dash or a slash are part of the main number, as in 030 123456-78.
-  The wave dashes 〜 and 〰 count as tildes and not as dashes, so they're refused.
+- Digits after only spacing are part of the main number, as in 030 123456-78. The wave dashes 〜 and
+  〰 count as tildes and not as dashes, so they're refused.
 - An extension keeps its opening zeros, and numbers with different extensions aren't equal.
 - A comma with a space after it doesn't start an extension, since it's more likely part of a list.
 - Empty text is too short, and so are digits that stop partway through a prefix or a country code.

@@ -65,8 +65,8 @@ fewer numbers are ambiguous.
   valid national number as they stand, then each valid number that follows the home's country code
   is a choice too, with or without a domestic prefix after the code. In Germany, `49 171 1234567` is
   ambiguous between +491711234567 and +49491711234567. Don't rely on the order of the choices.
-- **Punctuation:** spaces, brackets, dots, dashes, slashes, invisible marks and an opening `tel:`.
-  Digits can be in any script.
+- **Punctuation:** spaces, tabs, line breaks, brackets, dots, dashes, slashes, invisible marks and an
+  opening `tel:`. Digits can be in any script.
 - **Extensions,** after `x`, `ext`, `extn`, `extension` or `#`, in either case, or directly after
   `,` or `;`.
 
@@ -91,12 +91,12 @@ terms are in rules.stet and text_rules.stet.
 - Nothing panics, and `parse` always ends.
 - Only an opening `tel:` is set aside. The rest gets past `:unexpected` and `:unclear_extension`
   just when it's digits and punctuation, and then perhaps a known label and one run of digits. No
-  plus sign may follow a digit, and a bracket that opens after the first digit has to close before
-  the main number's last.
+  plus sign may follow a digit, and a bracket that opens between the main number's digits has to
+  close before the last of them.
 - Every digit goes to the main number or to the extension, once and in order. Only digits, plus
   signs, brackets and spacing can come before a digit of the main number, so a label in any script
-  ends it. Spacing means spaces, dots, slashes, dashes and invisible marks.
-- The plus sign and the bracketed groups that are found are just those of the text.
+  ends it. Spacing means spaces, tabs, line breaks, dots, slashes, dashes and invisible marks.
+- The plus sign and the innermost pairs of brackets that are found are just those of the text.
 
 **The number,** for text that gets that far
 - A number that's returned is valid by one of the plans. Only a country code and the plans' prefixes
