@@ -230,6 +230,23 @@ test "an extension in a bracket that's never closed doesn't make up for missing 
   expect read_in("US", "212 555 01 (23") fails :unclear_extension
 }
 
+test "digits in the next cell or on the next line don't join the main number" {
+  expect read_in("DE", "030 123456\t12") fails :unexpected('\t')
+  expect read_in("DE", "030 1234\n030 5678") fails :unexpected('\n')
+  expect read_in("DE", "030 123456 \r\n12") fails :unexpected('\r')
+}
+
+test "a tab or a line break that isn't between the main number's digits is spacing" {
+  text = each("\t030 123456\r\n", "+\t49 30 123456", "tel:\n030 123456", "(\t030 123456\n)")
+  expect read_in("DE", text) == "+4930123456"
+  expect read_in("DE", "030 123456{each("\tx12", "\nExt. 12", " x\t12\n", "\t,12")}")
+    == "+4930123456;ext=12"
+}
+
+test "a space, a dash or a slash never ends the main number" {
+  expect read_in("DE", "030 123456{each(" ", "-", "/")}12") == "+493012345612"
+}
+
 test "each choice for an ambiguous number has the extension" {
   expect choices_in("BY", "8 201 234 567 x9") == ["+375201234567;ext=9", "+3758201234567;ext=9"]
 }
