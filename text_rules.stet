@@ -21,6 +21,7 @@ pub spec fn could_start_extension(c: Char) -> Bool {
 pub spec fn is_well_written(chars: [Char]) -> Bool {
   main = main_part(chars)
   has_no_late_plus(main)
+    and not has_break_among_digits(main)
     and not ends_in_brackets(main)
     and (main.size == chars.size or is_extension(chars[main.size..]))
 }
@@ -33,6 +34,12 @@ pub spec fn is_plain(chars: [Char]) -> Bool {
 pub spec fn has_no_late_plus(chars: [Char]) -> Bool {
   every at, c in chars {
     if is_plus(c) { digits_of(chars[..at]).size == 0 }
+  }
+}
+
+pub spec fn has_break_among_digits(chars: [Char]) -> Bool {
+  any at, c in chars {
+    is_break(c) and chars[..at].any(is_digit) and chars[at..].any(is_digit)
   }
 }
 
@@ -121,6 +128,11 @@ pub spec fn is_gap(c: Char) -> Bool {
   c.is_space()
     or c is '.' | '·' | '．' | '/' | '\u{ff0f}' | '-' | '−' | 'ー'
     or (Int(c) >= 0x80 and (is_dash or unicode.is_default_ignorable(c)))
+}
+
+// A tab, or a line break of any kind.
+pub spec fn is_break(c: Char) -> Bool {
+  c is '\t' | '\n' | '\u{b}' | '\u{c}' | '\r' | '\u{85}' | '\u{2028}' | '\u{2029}'
 }
 
 pub spec fn is_plus(c: Char) -> Bool { c is '+' | '＋' }

@@ -6,9 +6,10 @@ part proofs/written
 import unicode
 import ./numbers { Problem }
 import ./text_rules {
-  could_start_extension, digits_of, ends_in_brackets, has_no_late_plus, is_bracketed, is_close,
-  is_digit, is_extension, is_gap, is_in_main, is_in_scheme, is_label, is_open, is_open_at, is_plain,
-  is_plus, is_well_written, leaves_each_bracket, main_part, word_of,
+  could_start_extension, digits_of, ends_in_brackets, has_break_among_digits, is_break,
+  has_no_late_plus, is_bracketed, is_close, is_digit, is_extension, is_gap, is_in_main,
+  is_in_scheme, is_label, is_open, is_open_at, is_plain, is_plus, is_well_written,
+  leaves_each_bracket, main_part, word_of,
 }
 
 pub data Written {
@@ -64,6 +65,16 @@ pub fn scan(text: Str) -> Written fails Problem {
       if not is_in_main(c) { result.digits.size <= digits_of(all[..at]).size }
     }
   }
+
+  // The main number's digits are all on one side of each tab or line break.
+  claim if succeeds {
+    every at, c in all {
+      digits_before = digits_of(all[..at]).size
+      if is_break(c) { digits_before == 0 or digits_before >= result.digits.size }
+    }
+  }
+
+  claim if has_break_among_digits(main_part(all)) { fails :unexpected(c) and is_break(c) }
 
   // A plus sign is never missed or made up, and no digit comes before one.
   claim if succeeds {

@@ -98,6 +98,22 @@ test "no letter or sign of any script lets the digits after it join the main num
   expect skipped == "()+./[]·−ー（）＋．\u{ff0f}".char_list()
 }
 
+// The code and the claims each list the tabs and line breaks, so this asks Unicode's tables.
+test "the only white space that digits join across is a space within a line" {
+  for code in 0..=0x10ffff {
+    c = Char.of(u32(code)) else continue
+    if not c.is_space() { continue }
+    expect scan("{c}030 123456{c}x{c}12{c}") == scan("030 123456 x12")
+    for text in ["030 123456{c}12", "0{c}3012345612", "(030) -{c} 12345612 x3"] {
+      if unicode.category(c) is :space_separator {
+        expect scan(text).digits == "03012345612"
+      } else {
+        expect scan(text) fails :unexpected(blamed) and blamed == c
+      }
+    }
+  }
+}
+
 test "digits after a tilde are refused, even one that Unicode calls a dash" {
   tilde = each('~', '\u{ff5e}', '\u{301c}', '\u{3030}')
   expect scan("030 123456{tilde}12") fails :unexpected(c) and c == tilde

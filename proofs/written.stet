@@ -42,7 +42,7 @@ proof fn each_bracket_is_left(chars: [Char]) {
 pub proof fn plain_text_is_scanned(text: Str) {
   spec chars = text.char_list()
 
-  require is_plain(chars)
+  require is_plain(chars), not has_break_among_digits(chars)
 
   claim scan(text) succeeds
   claim if scan(text) returns written {
