@@ -5,10 +5,7 @@
   home's country code is looked for. So in Germany, 44 20 7946 0958 is read as +49442079460958, with
   no warning. The cost of looking for every code is that 171 12345678, a German mobile that lost its
   0, would be ambiguous with +1 711 234 5678.
-- Should some spacing end the main number? Here none does, so rule 3 needs a label or a bracket. In
-  Germany, 030 123456 with 12 after a slash, a tab or a line break is +493012345612, and a
-  spreadsheet's 30123456.0 gains a 0. Refusing those would also refuse 030/123456, or a number that
-  was wrapped over two lines.
+- Should a spreadsheet's decimal be refused? Here 30123456.0 gains a 0.
 - Should a second number be refused when it looks like an extension? Here 030123456;030654321 is one
   number, with the extension 030654321. Refusing it would also refuse a long PIN after a pause.
 - Should a domestic prefix after the country code need brackets? Here it doesn't, so Russia's
@@ -31,6 +28,7 @@
 7. If my text is one valid number of my home country that lost its plus sign, and another that lost
    its domestic prefix, I'm shown both, and neither is picked for me.
 8. A number that I write with its plus sign reads the same in every home.
+9. Digits on two sides of a tab or a line break never end up in one main number.
 
 ## Other rules
 - A domestic prefix may always be left off. Where lengths vary widely, a local number with no area
@@ -40,8 +38,10 @@
 - Digits that start with the home's exit prefix aren't a domestic call. Where the home has a domestic
   prefix, they may still be a national number that lacks it.
 - A domestic call reaches every region that shares the home's country code.
-- Digits after only spacing are part of the main number, as in 030 123456-78. The wave dashes 〜 and
+- A space, a dash or a slash never ends the main number, as in 030 123456-78. The wave dashes 〜 and
   〰 count as tildes and not as dashes, so they're refused.
+- The line breaks are LF, CR, the vertical tab, the form feed, U+0085, U+2028 and U+2029. The first
+  tab or line break among the main number's digits is blamed, whatever else is wrong with the text.
 - An extension keeps its opening zeros, and numbers with different extensions aren't equal.
 - A comma with a space after it doesn't start an extension, since it's more likely part of a list.
 - Empty text is too short, and so are digits that stop partway through a prefix or a country code.

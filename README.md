@@ -70,6 +70,13 @@ fewer numbers are ambiguous.
 - **Extensions,** after `x`, `ext`, `extn`, `extension` or `#`, in either case, or directly after
   `,` or `;`.
 
+## What it refuses
+Some text from an export would otherwise pass for another number. The examples are in Germany.
+- **A tab or a line break of any kind between two digits of the main number** is `:unexpected`,
+  since the rest may be another cell, as in `"030 123456\t12"`. So a number that's wrapped over two
+  lines is refused too. Anywhere else, such as around the number or before a label, it's spacing.
+
+## What it can't tell
 A lost plus sign can still give another number, with no warning:
 - **Where the home has no domestic prefix,** digits that are valid as they stand are the proper way
   to dial, and win. In Italy, `393 123 4567` is the mobile +393931234567. So `39 06 123 4567` gives

@@ -105,6 +105,7 @@ pub fn scan(text: Str) -> Written fails Problem {
   main = chars[..end]
   prove main == main_part(all)
   prove digits_of(chars) == digits_of(main) + digits_of(chars[end..])
+  if break_among_digits(main) is some(c) { fail :unexpected(c) }
   written = Written {
     has_plus: has_plus(main),
     digits: digits_in(main),
@@ -115,6 +116,7 @@ pub fn scan(text: Str) -> Written fails Problem {
   // In 030 123456 (12) or 030 123456 (12,13), the 12 may well be an extension.
   if is_last_digit_in_brackets(main) { fail :unclear_extension }
   proof each_bracket_is_left(main)
+  proof digits_stay_on_one_side(all)
   written
 }
 
@@ -214,6 +216,17 @@ fn digits_in(chars: [Char]) -> Text {
   }
 
   digits
+}
+
+// The digits after a tab or a line break may be another cell's, such as an extension or a second
+// number. Returns the first one that has digits on both sides.
+fn break_among_digits(chars: [Char]) -> Char? {
+  claim (result is not none) == has_break_among_digits(chars)
+  claim if result is some(c) { is_break(c) and chars.has(c) }
+
+  first = try chars.find_where(c => mark(c) is :digit)
+  last = try chars.find_last_where(c => mark(c) is :digit)
+  chars[first..last].first_where(c => c is '\t'..='\r' | '\u{85}' | '\u{2028}' | '\u{2029}')
 }
 
 // A bracket that opens before the first digit doesn't count, since it may hold the whole number.

@@ -39,6 +39,24 @@ proof fn each_bracket_is_left(chars: [Char]) {
   }
 }
 
+proof fn digits_stay_on_one_side(chars: [Char]) {
+  spec main = main_part(chars)
+
+  require not has_break_among_digits(main)
+
+  claim every at, c in chars {
+    digits_before = digits_of(chars[..at]).size
+    if is_break(c) { digits_before == 0 or digits_before >= digits_of(main).size }
+  } by {
+    if at < main.size {
+      prove chars[..at] == main[..at]
+      prove digits_of(main) == digits_of(main[..at]) + digits_of(main[at..])
+    } else {
+      prove digits_of(chars[..at]) == digits_of(main) + digits_of(chars[main.size..at])
+    }
+  }
+}
+
 pub proof fn plain_text_is_scanned(text: Str) {
   spec chars = text.char_list()
 
