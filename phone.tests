@@ -247,6 +247,22 @@ test "a space, a dash or a slash never ends the main number" {
   expect read_in("DE", "030 123456{each(" ", "-", "/")}12") == "+493012345612"
 }
 
+test "a spreadsheet's decimal doesn't add a digit" {
+  text = each("1711234567.0", "1711234567.00", "+491711234567.0 x12", "+491711234567.0")
+  expect read_in("DE", text) fails :unexpected('.')
+}
+
+test "any other dot is spacing" {
+  expect read_in("DE", each("+49.1711234567", "1711234567.", ".1711234567", "171123456.7"))
+    == "+491711234567"
+  text = each("030.123456.0", "030 123456.0", "030123456. 0", "030123456·0", "030123456．0")
+  expect read_in("DE", each(text, "030 123456-0")) == "+49301234560"
+  expect read_in("DE", "030123456.01") == "+493012345601"
+  expect read_in("DE", "030123456.010") == "+4930123456010"
+  expect read_in("DE", "030123456.0.0") == "+493012345600"
+  expect read_in("DE", "030123456 ext.0") == "+4930123456;ext=0"
+}
+
 test "each choice for an ambiguous number has the extension" {
   expect choices_in("BY", "8 201 234 567 x9") == ["+375201234567;ext=9", "+3758201234567;ext=9"]
 }
