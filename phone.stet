@@ -14,7 +14,7 @@ import ./rules {
   are_choices, are_sound, can_mean, have_clear_codes, have_fault, is_allowed, is_candidate,
   is_dialed, is_plainly_international, is_right_misfit, lost_its_plus, lost_its_prefix, owns,
 }
-import ./text_rules { digits_of, has_break_among_digits, is_plain, is_plus }
+import ./text_rules { digits_of, has_break_among_digits, is_plain, is_plus, is_whole_decimal }
 import ./written { plain_text_is_scanned, scan }
 
 pub type Plan = plans.Plan
@@ -139,11 +139,11 @@ pub proof fn plus_sign_ignores_home(a: Reader, b: Reader, text: Str) {
   claim if a.parse(text) fails problem { b.parse(text) fails other and other == problem }
 }
 
-// From the text to the answer: a plus sign and then a valid number's digits, spaced in any way
-// that keeps them in one cell and on one line, always give that number.
+// From the text to the answer: a plus sign and then a valid number's digits, spaced in any way,
+// always give that number, unless they span cells or lines, or look like a spreadsheet's decimal.
 pub proof fn plain_text_is_read(reader: Reader, text: Str, number: Number) {
   require is_plain(text.char_list())
-  require not has_break_among_digits(text.char_list())
+  require not has_break_among_digits(text.char_list()), not is_whole_decimal(text.char_list())
   require digits_of(text.char_list()) == number.country_code.bytes + number.national.bytes
   require is_allowed(reader.plans, number) and number.extension is none
 

@@ -252,6 +252,12 @@ test "a spreadsheet's decimal doesn't add a digit" {
   expect read_in("DE", text) fails :unexpected('.')
 }
 
+test "no number that was stored as a decimal is read" (stored: u64, more_places: u8) {
+  decimal = "{stored}.{each("0", "٠").repeat(1 + Int(more_places))}"
+  text = "{each("", "+", "+49", " (", "tel:")}{decimal}{each("", "\r\n", ").", " x12", ",12")}"
+  expect read_in("DE", text) fails :unexpected('.')
+}
+
 test "any other dot is spacing" {
   expect read_in("DE", each("+49.1711234567", "1711234567.", ".1711234567", "171123456.7"))
     == "+491711234567"

@@ -22,6 +22,7 @@ pub spec fn is_well_written(chars: [Char]) -> Bool {
   main = main_part(chars)
   has_no_late_plus(main)
     and not has_break_among_digits(main)
+    and not is_whole_decimal(main)
     and not ends_in_brackets(main)
     and (main.size == chars.size or is_extension(chars[main.size..]))
 }
@@ -40,6 +41,17 @@ pub spec fn has_no_late_plus(chars: [Char]) -> Bool {
 pub spec fn has_break_among_digits(chars: [Char]) -> Bool {
   any at, c in chars {
     is_break(c) and chars[..at].any(is_digit) and chars[at..].any(is_digit)
+  }
+}
+
+// Whether the digits are one unbroken run, a full stop, and then only zeros.
+pub spec fn is_whole_decimal(chars: [Char]) -> Bool {
+  first = chars.find_where(is_digit) else return false
+  last = chars.find_last_where(is_digit) else return false
+  any point in first..last {
+    chars[point] == '.'
+      and (every c in chars[first..point] { is_digit(c) })
+      and every c in chars[point + 1..last + 1] { unicode.digit_value(c) == 0 }
   }
 }
 

@@ -8,7 +8,7 @@ import ./numbers { Problem }
 import ./text_rules {
   could_start_extension, digits_of, ends_in_brackets, has_break_among_digits, is_break,
   has_no_late_plus, is_bracketed, is_close, is_digit, is_extension, is_gap, is_in_main,
-  is_in_scheme, is_label, is_open, is_open_at, is_plain, is_plus, is_well_written,
+  is_in_scheme, is_label, is_open, is_open_at, is_plain, is_plus, is_well_written, is_whole_decimal,
   leaves_each_bracket, main_part, word_of,
 }
 
@@ -75,6 +75,9 @@ pub fn scan(text: Str) -> Written fails Problem {
   }
 
   claim if has_break_among_digits(main_part(all)) { fails :unexpected(c) and is_break(c) }
+
+  // A spreadsheet's .0 never adds a digit.
+  claim if is_whole_decimal(main_part(all)) { fails :unexpected('.') }
 
   // A plus sign is never missed or made up, and no digit comes before one.
   claim if succeeds {

@@ -60,7 +60,7 @@ proof fn digits_stay_on_one_side(chars: [Char]) {
 pub proof fn plain_text_is_scanned(text: Str) {
   spec chars = text.char_list()
 
-  require is_plain(chars), not has_break_among_digits(chars)
+  require is_plain(chars), not has_break_among_digits(chars), not is_whole_decimal(chars)
 
   claim scan(text) succeeds
   claim if scan(text) returns written {
