@@ -5,7 +5,8 @@
   home's country code is looked for. So in Germany, 44 20 7946 0958 is read as +49442079460958, with
   no warning. The cost of looking for every code is that 171 12345678, a German mobile that lost its
   0, would be ambiguous with +1 711 234 5678.
-- Should a spreadsheet's decimal be refused? Here 30123456.0 gains a 0.
+- Is the full-width ． a full stop, when a spreadsheet's decimal is refused? Here it's one of the
+  other dots, and so is spacing, and 1711234567．0 gains a 0. The digits can be in any script.
 - Should a second number be refused when it looks like an extension? Here 030123456;030654321 is one
   number, with the extension 030654321. Refusing it would also refuse a long PIN after a pause.
 - Should a domestic prefix after the country code need brackets? Here it doesn't, so Russia's
@@ -42,6 +43,7 @@
   〰 count as tildes and not as dashes, so they're refused.
 - The line breaks are LF, CR, the vertical tab, the form feed, U+0085, U+2028 and U+2029. The first
   tab or line break among the main number's digits is blamed, whatever else is wrong with the text.
+  So is the full stop of a spreadsheet's decimal.
 - An extension keeps its opening zeros, and numbers with different extensions aren't equal.
 - A comma with a space after it doesn't start an extension, since it's more likely part of a list.
 - Empty text is too short, and so are digits that stop partway through a prefix or a country code.

@@ -75,6 +75,9 @@ Some text from an export would otherwise pass for another number. The examples a
 - **A tab or a line break of any kind between two digits of the main number** is `:unexpected`,
   since the rest may be another cell, as in `"030 123456\t12"`. So a number that's wrapped over two
   lines is refused too. Anywhere else, such as around the number or before a label, it's spacing.
+- **A spreadsheet's decimal** is `:unexpected('.')`. That's a main number whose digits are one
+  unbroken run, a full stop and then only zeros, as in `1711234567.0`, with or without a plus sign
+  or an extension. Other dots are spacing, as in `+49.1711234567` and `030.123456.0`.
 
 ## What it can't tell
 A lost plus sign can still give another number, with no warning:

@@ -108,7 +108,9 @@ pub fn scan(text: Str) -> Written fails Problem {
   main = chars[..end]
   prove main == main_part(all)
   prove digits_of(chars) == digits_of(main) + digits_of(chars[end..])
+  proof decimal_has_no_break(main)
   if break_among_digits(main) is some(c) { fail :unexpected(c) }
+  if has_zero_fraction(main) { fail :unexpected('.') }
   written = Written {
     has_plus: has_plus(main),
     digits: digits_in(main),
@@ -230,6 +232,16 @@ fn break_among_digits(chars: [Char]) -> Char? {
   first = try chars.find_where(c => mark(c) is :digit)
   last = try chars.find_last_where(c => mark(c) is :digit)
   chars[first..last].first_where(c => c is '\t'..='\r' | '\u{85}' | '\u{2028}' | '\u{2029}')
+}
+
+// A spreadsheet that holds 1711234567 as a number may write it out as 1711234567.0.
+fn has_zero_fraction(chars: [Char]) -> Bool {
+  claim result == is_whole_decimal(chars)
+
+  first = chars.find_where(c => mark(c) is :digit) else return false
+  last = chars.find_last_where(c => mark(c) is :digit) else return false
+  point = first + (chars[first..last].find_where(c => mark(c) is not :digit) else return false)
+  chars[point] == '.' and chars[point + 1..=last].all(c => ascii_digit(c) == '0')
 }
 
 // A bracket that opens before the first digit doesn't count, since it may hold the whole number.

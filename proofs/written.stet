@@ -57,6 +57,19 @@ proof fn digits_stay_on_one_side(chars: [Char]) {
   }
 }
 
+proof fn decimal_has_no_break(chars: [Char]) {
+  claim not (is_whole_decimal(chars) and has_break_among_digits(chars))
+
+  first = chars.find_where(is_digit) else return
+  last = chars.find_last_where(is_digit) else return
+  if is_whole_decimal(chars) {
+    prove every at in first..last { is_digit(chars[at]) or chars[at] == '.' }
+    prove every at, c in chars {
+      if chars[..at].any(is_digit) and chars[at..].any(is_digit) { first <= at <= last }
+    }
+  }
+}
+
 pub proof fn plain_text_is_scanned(text: Str) {
   spec chars = text.char_list()
 
