@@ -269,6 +269,30 @@ test "any other dot is spacing" {
   expect read_in("DE", "030123456 ext.0") == "+4930123456;ext=0"
 }
 
+test "a second number isn't taken for an extension" {
+  text = each("030123456;030654321", "+49 30 123456,7654321", "(030123456 ,7654321).")
+  expect read_in("DE", text) fails :unclear_extension
+}
+
+test "an extension after one pause can have six digits, in any script" {
+  expect read_in("DE", "030123456{each(",654321", ";654321 ", ",٦٥٤٣٢١")}")
+    == "+4930123456;ext=654321"
+}
+
+test "a long extension is read after a label, after two pauses or with a closing #" {
+  text = each(
+    "030123456,,030654321",
+    "030123456;,030654321",
+    "030123456,030654321#",
+    "030123456;030654321 #",
+    "030123456 x030654321",
+    "030123456#030654321",
+    "+4930123456;ext=030654321",
+  )
+
+  expect read_in("DE", text) == "+4930123456;ext=030654321"
+}
+
 test "each choice for an ambiguous number has the extension" {
   expect choices_in("BY", "8 201 234 567 x9") == ["+375201234567;ext=9", "+3758201234567;ext=9"]
 }
