@@ -55,12 +55,15 @@ pub spec fn is_whole_decimal(chars: [Char]) -> Bool {
   }
 }
 
-// A label, one run of digits, and perhaps some closing punctuation.
+// A label, one run of digits, and perhaps some closing punctuation. After a single comma or
+// semicolon, more than six digits need a closing #.
 pub spec fn is_extension(chars: [Char]) -> Bool {
   start = chars.find_where(is_digit) else return false
   rest = chars[start..]
   end = rest.find_where(c => not is_digit(c)) else rest.size
-  is_label(chars[..start]) and every c in rest[end..] { c == '#' or is_gap(c) or is_close(c) }
+  is_label(chars[..start])
+    and (if start == 1 and chars[0] is ',' | ';' { end <= 6 or rest[end..].has('#') })
+    and every c in rest[end..] { c == '#' or is_gap(c) or is_close(c) }
 }
 
 pub spec fn is_label(chars: [Char]) -> Bool {

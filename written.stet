@@ -79,6 +79,16 @@ pub fn scan(text: Str) -> Written fails Problem {
   // A spreadsheet's .0 never adds a digit.
   claim if is_whole_decimal(main_part(all)) { fails :unexpected('.') }
 
+  // Where a comma or a semicolon joins digits as in a list, a long second number is never lost in
+  // the extension.
+  claim if succeeds and result.extension is some(extension) and not all.has('#') {
+    every at in 1..all.size - 1 {
+      if is_digit(all[at - 1]) and all[at] is ',' | ';' and is_digit(all[at + 1]) {
+        extension.size <= 6
+      }
+    }
+  }
+
   // A plus sign is never missed or made up, and no digit comes before one.
   claim if succeeds {
     result.has_plus == any c in text.char_list() { is_plus(c) }
