@@ -7,8 +7,6 @@
   0, would be ambiguous with +1 711 234 5678.
 - Is the full-width ． a full stop, when a spreadsheet's decimal is refused? Here it's one of the
   other dots, and so is spacing, and 1711234567．0 gains a 0. The digits can be in any script.
-- Should a second number be refused when it looks like an extension? Here 030123456;030654321 is one
-  number, with the extension 030654321. Refusing it would also refuse a long PIN after a pause.
 - Should a domestic prefix after the country code need brackets? Here it doesn't, so Russia's
   +7 843 123 45 678, which has a digit too many, loses its 8 and is read as +74312345678. Otherwise
   it would be too long, but +44 020 7946 0958 would be refused.
@@ -30,6 +28,7 @@
    its domestic prefix, I'm shown both, and neither is picked for me.
 8. A number that I write with its plus sign reads the same in every home.
 9. Digits on two sides of a tab or a line break never end up in one main number.
+10. A number that the reader prints reads back as the same number, however long its extension is.
 
 ## Other rules
 - A domestic prefix may always be left off. Where lengths vary widely, a local number with no area
@@ -46,6 +45,7 @@
   So is the full stop of a spreadsheet's decimal.
 - An extension keeps its opening zeros, and numbers with different extensions aren't equal.
 - A comma with a space after it doesn't start an extension, since it's more likely part of a list.
+- The # that lets a long extension follow one pause may have spacing or a closing bracket before it.
 - Empty text is too short, and so are digits that stop partway through a prefix or a country code.
 - A length counts only for the leading digits that fit in it. With 88888 and the lengths 4 and 7,
   8888 is too short.

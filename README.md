@@ -52,7 +52,7 @@ fewer numbers are ambiguous.
 | `:wrong_length` | It could have either too few or too many, as when it's between two valid lengths. |
 | `:wrong_leading_digits`, `:unknown_country` | No plan has numbers that start that way. |
 | `:unexpected(char)` | There's a word or a sign that isn't understood. Nothing is skipped silently. |
-| `:unclear_extension` | A label isn't followed by one run of digits, or the number ends inside brackets, as `030 123456 (12)` and `030 123456 (12` do. |
+| `:unclear_extension` | A label isn't followed by one run of digits, the extension may be a second number, or the number ends inside brackets, as `030 123456 (12)` and `030 123456 (12` do. |
 
 ## What it reads
 - **Correct spellings:** `+44 20…`, the home's exit prefix and then `44 20…`, and at home, `020…`
@@ -78,6 +78,9 @@ Some text from an export would otherwise pass for another number. The examples a
 - **A spreadsheet's decimal** is `:unexpected('.')`. That's a main number whose digits are one
   unbroken run, a full stop and then only zeros, as in `1711234567.0`, with or without a plus sign
   or an extension. Other dots are spacing, as in `+49.1711234567` and `030.123456.0`.
+- **More than six digits directly after a single comma or semicolon,** with no label, are an
+  `:unclear_extension`, since they may be a second number, as in `030123456;030654321`. A long PIN
+  is read after a label, after two pauses (`,,030654321`) or with a closing `#` (`,030654321#`).
 
 ## What it can't tell
 A lost plus sign can still give another number, with no warning:

@@ -31,8 +31,8 @@ pub type Problem =
   | unknown_country
   // A character that has no place there, such as a letter or a plus sign among the digits.
   | unexpected(Char)
-  // An extension's label isn't followed by one run of digits, or the number ends with digits in
-  // brackets, which may or may not be an extension.
+  // An extension's label isn't followed by one run of digits. Or the text ends with digits that may
+  // or may not be an extension: some in brackets, or over six after a lone comma or semicolon.
   | unclear_extension
 
 Problem is Shown {

@@ -29,6 +29,9 @@ type Mark = digit | plus | open | close | spacer | other
 
 const extension_labels: List<Text> = ["x", "ext", "extn", "extension", "#"]
 
+// More digits than this after a lone comma or semicolon may be the next number in a list.
+const longest_unmarked_extension = 6
+
 pub fn scan(text: Str) -> Written fails Problem {
   spec all = without_scheme(text).char_list()
 
@@ -157,6 +160,10 @@ fn extension_in(tail: [Char]) -> Text fails Problem {
   if end == 0 or not rest[end..].all(c => c == '#' or mark(c) is :spacer | :close) {
     fail :unclear_extension
   }
+
+  // A label, a second pause or a closing # shows that a long run isn't a second number.
+  is_marked = start > 1 or not is_pause(tail[0]) or rest[end..].has('#')
+  if end > longest_unmarked_extension and not is_marked { fail :unclear_extension }
 
   digits_in(rest)
 }
