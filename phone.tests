@@ -48,6 +48,14 @@ test "a length that's shorter than a number's leading digits isn't one that it c
   expect reader.parse("+683 40021") fails :wrong_length
 }
 
+test "a plan is refused if some of its leading digits are longer than all its lengths" {
+  plan = Plan { ..niue, region: "XX", leading_digits: ["2", "7700900"], lengths: [4, 6] }
+  expect Reader.new([britain, plan], each("XX", "GB")) fails :bad_leading_digits("XX")
+
+  reader = Reader.new([Plan { ..plan, lengths: [4, 7] }], "XX")
+  expect reader.parse("+683 7700900").text() == "+6837700900"
+}
+
 test "leading digits that are longer than every length start no number" {
   reader = Reader.new([Plan { ..niue, leading_digits: ["4", "88888"], lengths: [4] }], "NU")
   expect reader.parse(each("+683 888", "+683 8888", "+683 88888")) fails :wrong_leading_digits
