@@ -12,7 +12,8 @@ import ./numbers
 import ./plans { check, is_digits }
 import ./rules {
   are_choices, are_sound, can_mean, have_clear_codes, have_fault, is_allowed, is_candidate,
-  is_dialed, is_plainly_international, is_right_misfit, lost_its_plus, lost_its_prefix, owns,
+  is_dialed, is_plainly_international, is_right_misfit, is_short, is_valid, lost_its_plus,
+  lost_its_prefix, owns,
 }
 import ./text_rules { digits_of, has_break_among_digits, is_plain, is_plus, is_whole_decimal }
 import ./written { plain_text_is_scanned, scan }
@@ -34,6 +35,15 @@ pub fn Reader.new(plans: [Plan], home: Str) -> Reader fails PlanError {
   claim if fails :unknown_home(region) { region == home }
   claim if succeeds {
     result.plans == plans and plans.has(result.home) and result.home.region == home
+  }
+
+  // Each entry of a plan's leading digits is a valid number, or the start of one.
+  claim if succeeds {
+    every plan in plans {
+      every leading in plan.leading_digits {
+        is_valid(leading.bytes, plan) or is_short(leading.bytes, plan)
+      }
+    }
   }
 
   check(plans)

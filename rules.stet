@@ -71,9 +71,15 @@ spec fn has_sound_domestic_prefix(plan: Plan) -> Bool {
       and plan.exit_prefix.bytes.is_prefix_of(plan.domestic_prefix.bytes))
 }
 
+// The leading digits aren't blamed for failing to fit in lengths that are themselves at fault.
 spec fn has_sound_leading_digits(plan: Plan) -> Bool {
-  plan.leading_digits.size > 0
-    and every leading in plan.leading_digits { leading.size > 0 and are_digits(leading.bytes) }
+  plan.leading_digits.size > 0 and every leading in plan.leading_digits {
+    leading.size > 0
+      and are_digits(leading.bytes)
+      and if has_sound_lengths(plan) {
+        any length in plan.lengths { leading.size <= length }
+      }
+  }
 }
 
 spec fn has_sound_lengths(plan: Plan) -> Bool {
