@@ -13,9 +13,6 @@
 - Should a lost plus sign be a choice where the home's country code starts like one of its prefixes?
   Here the correct spelling wins. With the code 20 and the domestic prefix 2, 20 1234 is +2001234,
   even if +201234 is valid too.
-- Should a plan be refused if its leading digits are longer than all its lengths? Here it's accepted,
-  and numbers that start that way are refused. Refusing the plan would show the slip at once, but
-  would stop every other country from being read too.
 
 ## Rules that always hold
 1. However I dial a number, at home or from abroad, I get the same value or I'm asked to choose.
@@ -58,3 +55,4 @@
   leading digits 264.
 - A region has one plan, with at least one length and one entry of leading digits. Its domestic
   prefix can't start with its exit prefix.
+- If a plan has no lengths, or one below 1, those are blamed, and not leading digits that don't fit.

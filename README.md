@@ -43,7 +43,8 @@ demo/main.stet loads its plans from JSON, and finds the duplicates in a contact 
 
 In a plan, a prefix is `""` if the region has none. `leading_digits` and `lengths` describe the
 national number, without any prefix. The more exact they are, the more mistakes are caught, and the
-fewer numbers are ambiguous.
+fewer numbers are ambiguous. A plan is refused with `:bad_leading_digits` if an entry of them is
+longer than all its lengths, since no number could start that way.
 
 | Problem | It means |
 |-|-|

@@ -9,7 +9,7 @@ part proofs/phone
 
 import ./dialing
 import ./numbers
-import ./plans { check, is_digits }
+import ./plans { check, is_digits, leading_digits_start_numbers }
 import ./rules {
   are_choices, are_sound, can_mean, have_clear_codes, have_fault, is_allowed, is_candidate,
   is_dialed, is_plainly_international, is_right_misfit, is_short, is_valid, lost_its_plus,
@@ -47,6 +47,7 @@ pub fn Reader.new(plans: [Plan], home: Str) -> Reader fails PlanError {
   }
 
   check(plans)
+  proof leading_digits_start_numbers(plans)
   home_plan = plans.first_where(plan => plan.region == home) else fail :unknown_home(home)
   Reader { plans, home: home_plan }
 }

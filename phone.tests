@@ -56,13 +56,8 @@ test "a plan is refused if some of its leading digits are longer than all its le
   expect reader.parse("+683 7700900").text() == "+6837700900"
 }
 
-test "leading digits that are longer than every length start no number" {
-  reader = Reader.new([Plan { ..niue, leading_digits: ["4", "88888"], lengths: [4] }], "NU")
-  expect reader.parse(each("+683 888", "+683 8888", "+683 88888")) fails :wrong_leading_digits
-}
-
-test "empty text is too short, even if the plans allow no number" {
-  plan = Plan { ..niue, exit_prefix: "", leading_digits: ["88888"], lengths: [4] }
+test "empty text is too short, even in a home with no prefixes" {
+  plan = Plan { ..niue, exit_prefix: "", leading_digits: ["88888"], lengths: [5] }
   expect Reader.new([plan], "NU").parse(each("", "+", "+68", "+683")) fails :too_short
 }
 

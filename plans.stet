@@ -41,7 +41,7 @@ PlanError is Shown {
       :bad_exit_prefix(region) => "{region}'s exit prefix has to be digits"
       :bad_domestic_prefix(region) =>
         "{region}'s domestic prefix has to be digits, and not start with its exit prefix"
-      :bad_leading_digits(region) => "{region} needs leading digits, and each has to be digits"
+      :bad_leading_digits(region) => "{region} needs leading digits, and each has to be digits, no longer than its longest length"
       :bad_lengths(region) => "{region} needs lengths, and each has to be at least 1"
       :repeated_region(region) => "{region} has more than one plan"
       :overlapping_codes(shorter, longer) => "{longer}'s country code starts with {shorter}'s"
@@ -136,6 +136,11 @@ fn Plan.check_fields(self) fails PlanError {
   }
 
   if @lengths.is_empty() or @lengths.any(length => length < 1) { fail :bad_lengths(@region) }
+
+  // No number could start that way. This comes last, so that bad lengths are blamed as such.
+  if @leading_digits.any(leading => @lengths.all(length => length < leading.size)) {
+    fail :bad_leading_digits(@region)
+  }
 }
 
 fn Plan.code_extends(self, other: Plan) -> Bool {

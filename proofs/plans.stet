@@ -20,6 +20,17 @@ proof fn every_fit_can_be_finished(plan: Plan, national: [u8]) {
   }
 }
 
+internal proof fn leading_digits_start_numbers(plans: [Plan]) {
+  require are_sound(plans)
+  claim every plan in plans {
+    every leading in plan.leading_digits {
+      is_valid(leading.bytes, plan) or is_short(leading.bytes, plan)
+    }
+  } by {
+    every_fit_can_be_finished(plan, leading.bytes)
+  }
+}
+
 proof fn every_fit_can_be_cut(plan: Plan, national: [u8]) {
   claim every leading in plan.leading_digits {
     every length in plan.lengths {

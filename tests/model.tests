@@ -130,7 +130,7 @@ table Leading | digits: Str {
 
 type Length = Int where 1 <= it <= 4
 
-data Draw {
+data AnyDraw {
   code: Code,
   exit: Exit,
   domestic: Domestic,
@@ -138,7 +138,11 @@ data Draw {
   lengths: [Length; 2],
 }
 
-fn Draw.plan(self, region: Str) -> Plan {
+// A reader refuses any other plan.
+type Draw = AnyDraw
+  where it.leading.all(leading => it.lengths.any(length => leading.digits.size <= length))
+
+fn AnyDraw.plan(self, region: Str) -> Plan {
   Plan {
     region,
     country_code: @code.digits,
@@ -146,6 +150,16 @@ fn Draw.plan(self, region: Str) -> Plan {
     domestic_prefix: @domestic.digits,
     leading_digits: @leading.map(it => "{it.digits}"),
     lengths: copy @lengths[..],
+  }
+}
+
+test "a plan is accepted just if each of its leading digits starts a number" (draw: AnyDraw) {
+  plan = draw.plan("home")
+  nationals = digit_strings(4).filter(it => plan.lengths.has(it.size))
+  if plan.leading_digits.all(leading => nationals.any(it => it.starts_with(leading))) {
+    _ = Reader.new([plan], "home")
+  } else {
+    expect Reader.new([plan], "home") fails :bad_leading_digits("home")
   }
 }
 
@@ -192,21 +206,21 @@ fn problem_with(reader: Reader, text: Str) -> Problem? {
 
 test "a number that's too short can be finished, and one that's too long can be cut down" {
   plans = [
-    Draw {
+    AnyDraw {
       code: :one,
       exit: :zero_one,
       domestic: :one,
       leading: [:two, :twelve],
       lengths: [3, 3],
     }.plan("A"),
-    Draw {
+    AnyDraw {
       code: :twenty,
       exit: :double_zero,
       domestic: :zero,
       leading: [:one, :two],
       lengths: [2, 4],
     }.plan("B"),
-    Draw {
+    AnyDraw {
       code: :twenty_one,
       exit: :double_zero,
       domestic: :absent,
