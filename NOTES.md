@@ -1,18 +1,10 @@
 # Notes
 
 ## Open questions
-- Should a foreign number that lost its plus sign be a choice too? Here it isn't, since only the
-  home's country code is looked for. So in Germany, 44 20 7946 0958 is read as +49442079460958, with
-  no warning. The cost of looking for every code is that 171 12345678, a German mobile that lost its
-  0, would be ambiguous with +1 711 234 5678.
 - Is the full-width ． a full stop, when a spreadsheet's decimal is refused? Here it's one of the
   other dots, and so is spacing, and 1711234567．0 gains a 0. The digits can be in any script.
-- Should a domestic prefix after the country code need brackets? Here it doesn't, so Russia's
-  +7 843 123 45 678, which has a digit too many, loses its 8 and is read as +74312345678. Otherwise
-  it would be too long, but +44 020 7946 0958 would be refused.
-- Should a lost plus sign be a choice where the home's country code starts like one of its prefixes?
-  Here the correct spelling wins. With the code 20 and the domestic prefix 2, 20 1234 is +2001234,
-  even if +201234 is valid too.
+- Should a decimal comma be refused too? Here a German spreadsheet's 1711234567,0 is the right main
+  number, with the extension 0.
 
 ## Rules that always hold
 1. However I dial a number, at home or from abroad, I get the same value or I'm asked to choose.

@@ -67,7 +67,7 @@ longer than all its lengths, since no number could start that way.
   is a choice too, with or without a domestic prefix after the code. In Germany, `49 171 1234567` is
   ambiguous between +491711234567 and +49491711234567. Don't rely on the order of the choices.
 - **Punctuation:** spaces, tabs, line breaks, brackets, dots, dashes, slashes, invisible marks and an
-  opening `tel:`. Digits can be in any script.
+  opening `tel:`, apart from the cases in "What it refuses". Digits can be in any script.
 - **Extensions,** after `x`, `ext`, `extn`, `extension` or `#`, in either case, or directly after
   `,` or `;`.
 
@@ -93,6 +93,10 @@ A lost plus sign can still give another number, with no warning:
 - **If the home's country code starts like one of its prefixes,** and the digits aren't valid as
   they stand, a correct spelling with that prefix wins.
 
+A domestic prefix after the country code needs no brackets, so that `+7 8 916 123 45 67` is read.
+A digit too many can then pass, with no warning: `+7 843 123 45 678` loses its 8, and gives
++74312345678.
+
 ## What's proved
 These hold for any plans and any text. The claims are in phone.stet and written.stet, and their
 terms are in rules.stet and text_rules.stet.
@@ -100,13 +104,16 @@ terms are in rules.stet and text_rules.stet.
 **Plans**
 - `Reader.new` accepts plans just when they're sound and one of them is the home's. A refusal names
   a fault that they really have.
+- In plans that are accepted, each entry of leading digits is a valid number or the start of one.
 
 **The text**
 - Nothing panics, and `parse` always ends.
 - Only an opening `tel:` is set aside. The rest gets past `:unexpected` and `:unclear_extension`
   just when it's digits and punctuation, and then perhaps a known label and one run of digits. No
   plus sign may follow a digit, and a bracket that opens between the main number's digits has to
-  close before the last of them.
+  close before the last of them. Nor may it be one of the three cases in "What it refuses".
+- The main number's digits are all on one side of each tab or line break. One that's between them is
+  reported as `:unexpected`, and so is the full stop of a spreadsheet's decimal.
 - Every digit goes to the main number or to the extension, once and in order. Only digits, plus
   signs, brackets and spacing can come before a digit of the main number, so a label in any script
   ends it. Spacing means spaces, tabs, line breaks, dots, slashes, dashes and invisible marks.
@@ -131,19 +138,23 @@ terms are in rules.stet and text_rules.stet.
 **From the text to the answer**
 - With the same plans, text with a plus sign gives the same number, choices or problem in every
   home.
-- A plus sign and then a valid number's digits, with any spacing, always give that number.
+- A plus sign and then a valid number's digits, with any spacing, always give that number, unless
+  a tab or a line break is between two digits, or they're written as a spreadsheet's decimal.
 - `regions` lists just the plans that allow the number with the longest leading digits, in order.
 
 ## Where the proofs stop
 - They don't say that your plans match the real ones, or what the writer meant. An extension with
   no label is read as part of the main number, unless it's inside a bracket at the end. So
-  `030 123456 12`, `030 123456 12)` and `030 123456 (1) 2` all give +493012345612.
+  `030 123456 12`, `030 123456 12)` and `030 123456 (1) 2` all give +493012345612. A decimal
+  with other spacing in it still gains a digit, as `171 1234567.0` does, and a second number of up
+  to six digits still passes for an extension.
 - Unicode's tables say which characters are digits, spaces, dashes and invisible. That no visible
-  letter counts as spacing, apart from `ー`, is tested for every character, and isn't proved.
+  letter counts as spacing, apart from `ー`, is tested for every character, and isn't proved. So is
+  the list of tabs and line breaks.
 - They don't limit time or memory. Entries of several hundred kilobytes are tested.
 
 These are only tested: printing, that a printed number reads back, `tel:` in capitals or with spaces
-around it, the choice between `:unexpected` and `:unclear_extension` and which character is blamed,
-and reading plans from JSON. No rule is left to a check at run time. tests/model.tests also compares
-the answers and the refusals with a model that writes out every spelling of every number, in small
-generated plans.
+around it, the choice between `:unexpected` and `:unclear_extension` and which character is blamed
+(except as above), and reading plans from JSON. No rule is left to a check at run time.
+tests/model.tests also compares the answers and the refusals with a model that writes out every
+spelling of every number, in small generated plans.

@@ -137,6 +137,11 @@ test "a domestic prefix after the country code is dropped" {
   expect read_in("GB", "+44 00 20 7946 0958") fails :wrong_leading_digits
 }
 
+test "a domestic prefix after the country code needs no brackets, so a digit too many can pass" {
+  expect read_in("DE", "+7 8 916 123 45 67") == "+79161234567"
+  expect read_in("DE", "+7 843 123 45 678") == "+74312345678"
+}
+
 test "a zero after the country code stays unless that country's plan calls it a prefix" {
   expect read_in("GB", "+39 (0)6 1234 5678") == "+390612345678"
   expect read_in("GB", "+1 (0)212 555 0123") fails :wrong_leading_digits
@@ -375,6 +380,9 @@ test "a very long entry is read like any other" {
   expect read_in("GB", "(2)".repeat(size)) fails :unclear_extension
   expect read_in("GB", "{"+( ".repeat(size)}44 20 7946 0958") == "+442079460958"
   expect read_in("GB", "020 7946 0958 {"x".repeat(size)}1") fails :unexpected('x')
+  expect read_in("GB", "020{"\t".repeat(size)}7946 0958") fails :unexpected('\t')
+  expect read_in("GB", "{"7".repeat(size)}.{"0".repeat(size)}") fails :unexpected('.')
+  expect read_in("GB", "020 7946 0958,{"1".repeat(size)}") fails :unclear_extension
   expect read_in("GB", "020 7946 0958 x{"1".repeat(size)}")
     == "+442079460958;ext={"1".repeat(size)}"
 }
