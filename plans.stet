@@ -41,7 +41,8 @@ PlanError is Shown {
       :bad_exit_prefix(region) => "{region}'s exit prefix has to be digits"
       :bad_domestic_prefix(region) =>
         "{region}'s domestic prefix has to be digits, and not start with its exit prefix"
-      :bad_leading_digits(region) => "{region} needs leading digits, and each has to be digits, no longer than its longest length"
+      :bad_leading_digits(region) => "{region} needs leading digits, and each has to be digits, "
+        + "and no longer than the plan's longest length"
       :bad_lengths(region) => "{region} needs lengths, and each has to be at least 1"
       :repeated_region(region) => "{region} has more than one plan"
       :overlapping_codes(shorter, longer) => "{longer}'s country code starts with {shorter}'s"

@@ -74,7 +74,8 @@ test "each refusal says what's wrong, and with which region" {
     "GB's country code has to be digits, and not start with 0",
     "GB's exit prefix has to be digits",
     "GB's domestic prefix has to be digits, and not start with its exit prefix",
-    "GB needs leading digits, and each has to be digits, no longer than its longest length",
+    "GB needs leading digits, and each has to be digits, "
+      + "and no longer than the plan's longest length",
     "GB needs lengths, and each has to be at least 1",
     "GB has more than one plan",
     "there's no plan for the home region, GB",

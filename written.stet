@@ -6,9 +6,9 @@ part proofs/written
 import unicode
 import ./numbers { Problem }
 import ./text_rules {
-  could_start_extension, digits_of, ends_in_brackets, has_break_among_digits, is_break,
-  has_no_late_plus, is_bracketed, is_close, is_digit, is_extension, is_gap, is_in_main,
-  is_in_scheme, is_label, is_open, is_open_at, is_plain, is_plus, is_well_written, is_whole_decimal,
+  could_start_extension, digits_of, ends_in_brackets, has_break_among_digits, has_no_late_plus,
+  is_bracketed, is_break, is_close, is_digit, is_extension, is_gap, is_in_main, is_in_scheme,
+  is_label, is_open, is_open_at, is_plain, is_plus, is_well_written, is_whole_decimal,
   leaves_each_bracket, main_part, word_of,
 }
 
