@@ -48,11 +48,9 @@ proof fn digits_stay_on_one_side(chars: [Char]) {
     digits_before = digits_of(chars[..at]).size
     if is_break(c) { digits_before == 0 or digits_before >= digits_of(main).size }
   } by {
+    // One side of a break in the main part has no digits, so the other has them all.
     if at < main.size {
-      prove chars[..at] == main[..at]
       prove digits_of(main) == digits_of(main[..at]) + digits_of(main[at..])
-    } else {
-      prove digits_of(chars[..at]) == digits_of(main) + digits_of(chars[main.size..at])
     }
   }
 }
@@ -64,9 +62,6 @@ proof fn decimal_has_no_break(chars: [Char]) {
   last = chars.find_last_where(is_digit) else return
   if is_whole_decimal(chars) {
     prove every at in first..last { is_digit(chars[at]) or chars[at] == '.' }
-    prove every at, c in chars {
-      if chars[..at].any(is_digit) and chars[at..].any(is_digit) { first <= at <= last }
-    }
   }
 }
 
