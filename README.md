@@ -111,9 +111,9 @@ terms are in rules.stet and text_rules.stet.
 - Only an opening `tel:` is set aside. The rest gets past `:unexpected` and `:unclear_extension`
   just when it's digits and punctuation, and then perhaps a known label and one run of digits. No
   plus sign may follow a digit, and a bracket that opens between the main number's digits has to
-  close before the last of them. Nor may it be one of the three cases in "What it refuses".
-- The main number's digits are all on one side of each tab or line break. One that's between them is
-  reported as `:unexpected`, and so is the full stop of a spreadsheet's decimal.
+  close before the last of them. Text that "What it refuses" describes never gets past them.
+- The main number's digits are all on one side of each tab or line break. One that's between two of
+  them is reported as `:unexpected`, and so is the full stop of a spreadsheet's decimal.
 - Every digit goes to the main number or to the extension, once and in order. Only digits, plus
   signs, brackets and spacing can come before a digit of the main number, so a label in any script
   ends it. Spacing means spaces, tabs, line breaks, dots, slashes, dashes and invisible marks.
