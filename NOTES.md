@@ -1,10 +1,12 @@
 # Notes
 
 ## Open questions
-- Is the full-width ． a full stop, when a spreadsheet's decimal is refused? Here it's one of the
-  other dots, and so is spacing, and 1711234567．0 gains a 0. The digits can be in any script.
-- Should a decimal comma be refused too? Here a German spreadsheet's 1711234567,0 is the right main
-  number, with the extension 0.
+- In a field, are digits between a comma or semicolon and a slash an extension, or the next number's
+  area code? In Germany both 030 123456,12 / 030 654321 and 030/123456;030/654321 can be read either
+  way. Here a dialing prefix settles it, and otherwise I'm told that it's unclear. The rule is under
+  "Fields".
+- Should an extension stay with a number that's refused? Here it does, so that Telex 030 123456,654321
+  is one bad entry, and the extension never passes for a number of its own (rule 3).
 
 ## Rules that always hold
 1. However I dial a number, at home or from abroad, I get the same value or I'm asked to choose.
@@ -18,6 +20,10 @@
 8. A number that I write with its plus sign reads the same in every home.
 9. Digits on two sides of a tab or a line break never end up in one main number.
 10. A number that the reader prints reads back as the same number, however long its extension is.
+11. Every digit of a field is in the text of just one entry, in order.
+12. A field that's read as a single number gives just that number, unless its slashes leave it
+    unclear, and then I'm told so.
+13. Numbers as the reader prints them, joined by a comma and a space, read back as the same list.
 
 ## Other rules
 - A domestic prefix may always be left off. Where lengths vary widely, a local number with no area
@@ -48,3 +54,22 @@
 - A region has one plan, with at least one length and one entry of leading digits. Its domestic
   prefix can't start with its exit prefix.
 - If a plan has no lengths, or one below 1, those are blamed, and not leading digits that don't fit.
+
+## Fields
+- A field is cut at each comma, semicolon, |, tab and line break, and at "or" between white space,
+  unless that's inside a number's extension, or the whole field is read as a single number.
+- A slash cuts where just one way to cut the piece gives numbers. If several do, it's unclear.
+- The full-width ／ is a slash. Slashes with only white space between them are in a row.
+- What follows a slash has no plus sign unless it's written there, so +49 30 1234/567890 is unclear
+  in Germany, where 567890 is a number too, and is one number in Britain.
+- Digits between a comma or semicolon and a slash, with no word such as ext, are an extension if a
+  number starts after the slash and none starts with them. Otherwise, if just one side of the slash
+  starts with a plus sign or one of the home's prefixes, the next number starts there. Otherwise the
+  piece is unclear if a number starts on both sides, and is cut at the comma if not.
+- A label is one word of letters, with any accents or vowel signs, and isn't "or" or a word that
+  marks an extension. Labels at the start or the end of a piece are set aside.
+- A label that touches a digit isn't a whole word, since the 2 of Tel2 would join the number.
+- A label's bracket needs no partner, as in (Tel. 020 7946 0958). A label may have both a full stop
+  and a colon after it, with spaces or invisible marks among them.
+- Labels match however their accents are encoded, and ß matches SS. Of two that match each other,
+  the first that I supplied is listed.

@@ -97,6 +97,9 @@ A domestic prefix after the country code needs no brackets, so that `+7 8 916 12
 A digit too many can then pass, with no warning: `+7 843 123 45 678` loses its 8, and gives
 +74312345678.
 
+Only `.` is refused as a spreadsheet's decimal point. The full-width `．` is spacing, so
+`1711234567．0` gains a 0. A decimal comma starts an extension, so `1711234567,0` has the extension 0.
+
 ## What's proved
 These hold for any plans and any text. The claims are in phone.stet and written.stet, and their
 terms are in rules.stet and text_rules.stet.
