@@ -8,6 +8,8 @@ must not panic
 part proofs/phone
 
 import ./dialing
+import ./entries
+import ./fields
 import ./numbers
 import ./plans { check, is_digits, leading_digits_start_numbers }
 import ./rules {
@@ -22,6 +24,8 @@ pub type Plan = plans.Plan
 pub type PlanError = plans.PlanError
 pub type Number = numbers.Number
 pub type Problem = numbers.Problem
+pub type Entry = entries.Entry
+pub type Outcome = entries.Outcome
 
 // Reads the numbers that people write in one home region.
 pub type Reader { plans: List<Plan>, home: Plan }
@@ -112,6 +116,10 @@ pub fn Reader.parse(self, text: Str) -> Number fails Problem {
 
   dialing.resolve(scan(text), @plans, @home)
 }
+
+// Reads a contact's whole phone field, and returns its entries in the order written. Each has a
+// number or a problem, so a bad one doesn't spoil the others.
+pub fn Reader.parse_field(self, text: Str) -> List<Entry> { fields.entries_of(self, text) }
 
 // Returns the regions that a number belongs to, in the order of their plans. Where several plans
 // allow it, the longest leading digits win, so a plan can carve its area codes out of another's.

@@ -191,7 +191,7 @@ fn is_extension_label(label: [Char]) -> Bool {
   extension_labels.has(word)
 }
 
-fn is_pause(c: Char) -> Bool { c is ',' | ';' }
+internal fn is_pause(c: Char) -> Bool { c is ',' | ';' }
 
 // Address books export numbers as links, such as tel:+1-212-555-0123.
 fn without_scheme(text: Str) -> Str {
@@ -248,7 +248,11 @@ fn break_among_digits(chars: [Char]) -> Char? {
 
   first = try chars.find_where(c => mark(c) is :digit)
   last = try chars.find_last_where(c => mark(c) is :digit)
-  chars[first..last].first_where(c => c is '\t'..='\r' | '\u{85}' | '\u{2028}' | '\u{2029}')
+  chars[first..last].first_where(is_tab_or_line_break)
+}
+
+internal fn is_tab_or_line_break(c: Char) -> Bool {
+  c is '\t'..='\r' | '\u{85}' | '\u{2028}' | '\u{2029}'
 }
 
 // A spreadsheet that holds 1711234567 as a number may write it out as 1711234567.0.
