@@ -5,6 +5,8 @@ import ./numbers { Number, Problem }
 pub data Entry {
   // As it was written, without white space at its ends.
   text: Text,
+  // Those at its start and its end, in the order written, and spelled as the caller supplied them.
+  labels: List<Text>,
   outcome: Outcome,
 }
 

@@ -1,6 +1,7 @@
 // Reads a contact's whole phone field, by cutting it up and reading each part as a single number.
 
 import ./entries { Entry, Outcome }
+import ./labels { skip_end, skip_start }
 import ./phone { Reader }
 import ./pieces { pieces_of }
 
@@ -20,17 +21,16 @@ internal fn entries_of(reader: Reader, text: Str) -> List<Entry> {
 }
 
 fn entry_of(reader: Reader, chars: [Char]) -> Entry {
-  text = Text.from_chars(trimmed(chars))
-  Entry { text, outcome: outcome_of(reader, text) }
+  trimmed = skip_end(skip_start(chars, c => c.is_space()), c => c.is_space())
+  labeled = reader.labels.set_aside(trimmed)
+  Entry {
+    text: Text.from_chars(trimmed),
+    labels: labeled.labels,
+    outcome: outcome_of(reader, Text.from_chars(labeled.rest)),
+  }
 }
 
 fn outcome_of(reader: Reader, text: Str) -> Outcome {
   number = reader.parse(text) catch problem { return :problem(problem) }
   :number(number)
-}
-
-fn trimmed(chars: [Char]) -> [Char] {
-  first = chars.find_where(c => not c.is_space()) else return chars[..0]
-  last = chars.find_last_where(c => not c.is_space()) else return chars[..0]
-  chars[first..=last]
 }

@@ -44,10 +44,14 @@ Problem is Shown {
       :wrong_length => "the number has too few or too many digits"
       :wrong_leading_digits => "no number in that country starts with those digits"
       :unknown_country => "there's no plan for that country code"
-      :unexpected(c) if c.is_unsafe_to_print() =>
-        "unexpected character U+{Int(c).hex(4).upper_ascii()}"
+      :unexpected(c) if c.is_unsafe_to_print() => "unexpected character {printable(c)}"
       :unexpected(c) => "unexpected character '{c}'"
       :unclear_extension => "the extension is unclear"
     }
   }
+}
+
+// The character, or its code if it's unsafe to print.
+internal fn printable(c: Char) -> Text {
+  if c.is_unsafe_to_print() { "U+{Int(c).hex(4).upper_ascii()}" } else { "{c}" }
 }

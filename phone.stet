@@ -10,6 +10,7 @@ part proofs/phone
 import ./dialing
 import ./entries
 import ./fields
+import ./labels { Labels }
 import ./numbers
 import ./plans { check, is_digits, leading_digits_start_numbers }
 import ./rules {
@@ -17,7 +18,9 @@ import ./rules {
   is_dialed, is_plainly_international, is_right_misfit, is_short, is_valid, lost_its_plus,
   lost_its_prefix, owns,
 }
-import ./text_rules { digits_of, has_break_among_digits, is_plain, is_plus, is_whole_decimal }
+import ./text_rules {
+  can_be_label, digits_of, has_break_among_digits, is_plain, is_plus, is_whole_decimal,
+}
 import ./written { plain_text_is_scanned, scan }
 
 pub type Plan = plans.Plan
@@ -28,14 +31,18 @@ pub type Entry = entries.Entry
 pub type Outcome = entries.Outcome
 
 // Reads the numbers that people write in one home region.
-pub type Reader { plans: List<Plan>, home: Plan }
+pub type Reader { plans: List<Plan>, home: Plan, internal readonly labels: Labels }
   claim have_clear_codes(@plans)
 
-// `home` is the region of one of the plans.
-pub fn Reader.new(plans: [Plan], home: Str) -> Reader fails PlanError {
-  // Sound plans are always accepted, and a refusal names a fault that's really there.
-  claim succeeds == (are_sound(plans) and any plan in plans { plan.region == home })
-  claim if fails error { have_fault(plans, error) }
+// `home` is the region of one of the plans. `labels` are the words that `parse_field` sets aside.
+pub fn Reader.new(plans: [Plan], home: Str, labels: [Text] = []) -> Reader fails PlanError {
+  // Sound plans and labels are always accepted, and a refusal names a fault that's really there.
+  claim succeeds
+    == (are_sound(plans)
+      and plans.any(plan => plan.region == home)
+      and labels.all(label => can_be_label(label)))
+  claim if fails error and error is not :bad_label(_) { have_fault(plans, error) }
+  claim if fails :bad_label(label) { labels.has(label) and not can_be_label(label) }
   claim if fails :unknown_home(region) { region == home }
   claim if succeeds {
     result.plans == plans and plans.has(result.home) and result.home.region == home
@@ -53,7 +60,7 @@ pub fn Reader.new(plans: [Plan], home: Str) -> Reader fails PlanError {
   check(plans)
   proof leading_digits_start_numbers(plans)
   home_plan = plans.first_where(plan => plan.region == home) else fail :unknown_home(home)
-  Reader { plans, home: home_plan }
+  Reader { plans, home: home_plan, labels: Labels.new(labels) }
 }
 
 // Returns the one number that the text can mean, or fails and says why there isn't just one.

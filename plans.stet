@@ -3,6 +3,7 @@
 part proofs/plans
 
 import json { Json }
+import ./numbers { printable }
 import ./rules { Digits, are_sound, have_fault, is_long, is_short, is_valid }
 
 // How one region's numbers are dialed. Digits are held as text, since their opening zeros matter.
@@ -23,7 +24,7 @@ pub data Plan {
 
 pub Plan is Json
 
-// Why plans were refused. Each case names the regions that are at fault.
+// Why plans or labels were refused. Each case names the regions or the label that are at fault.
 pub type PlanError =
   | bad_country_code(Text)
   | bad_exit_prefix(Text)
@@ -33,6 +34,7 @@ pub type PlanError =
   | repeated_region(Text)
   | overlapping_codes(Text, Text)
   | unknown_home(Text)
+  | bad_label(Text)
 
 PlanError is Shown {
   fn text(self) -> Text {
@@ -47,6 +49,8 @@ PlanError is Shown {
       :repeated_region(region) => "{region} has more than one plan"
       :overlapping_codes(shorter, longer) => "{longer}'s country code starts with {shorter}'s"
       :unknown_home(region) => "there's no plan for the home region, {region}"
+      :bad_label(label) => "the label '{label.char_list().map(printable).join("")}' has to be one "
+        + "word of letters, and not 'or' or a word that marks an extension"
     }
   }
 }

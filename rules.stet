@@ -57,6 +57,7 @@ pub spec fn have_fault(plans: [Plan], error: PlanError) -> Bool {
       }
     }
     :unknown_home(region) => every plan in plans { plan.region != region }
+    :bad_label(_) => false
   }
 }
 

@@ -152,6 +152,22 @@ pub spec fn is_break(c: Char) -> Bool {
 
 pub spec fn is_plus(c: Char) -> Bool { c is '+' | '＋' }
 
+// Whether a caller may supply the word as a label for a field's numbers.
+pub spec fn can_be_label(word: Str) -> Bool {
+  chars = word.char_list()
+  key = unicode.name_key(word)
+  chars.size > 0
+    and unicode.is_letter(chars[0])
+    and (every c in chars {
+      unicode.is_letter(c) or unicode.category(c) is :nonspacing_mark | :spacing_mark
+    })
+    and key != "or"
+    and key != "x"
+    and key != "ext"
+    and key != "extn"
+    and key != "extension"
+}
+
 // Whether a character can be part of an opening `tel:`, with any spaces around its letters.
 pub spec fn is_in_scheme(c: Char) -> Bool {
   c is 't' | 'e' | 'l' | 'T' | 'E' | 'L' | ':' | ' ' | '\t' | '\n' | '\r' | '\u{c}'

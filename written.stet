@@ -25,9 +25,9 @@ pub data Written {
 pub data Span { start: Size, end: Size }
 
 // What a character means in the main part of a number.
-type Mark = digit | plus | open | close | spacer | other
+internal type Mark = digit | plus | open | close | spacer | other
 
-const extension_labels: List<Text> = ["x", "ext", "extn", "extension", "#"]
+internal const extension_labels: List<Text> = ["x", "ext", "extn", "extension", "#"]
 
 // More digits than this after a lone comma or semicolon may be the next number in a list.
 const longest_unmarked_extension = 6
@@ -324,7 +324,7 @@ fn bracketed_in(chars: [Char]) -> List<Span> {
 
 fn ascii_digit(c: Char) -> Ascii? { u8(0x30 + try unicode.digit_value(c)) }
 
-fn mark(c: Char) -> Mark {
+internal fn mark(c: Char) -> Mark {
   claim (result is not :other) == is_in_main(c)
   claim if could_start_extension(c) { result is :other }
   claim (result is :plus) == is_plus(c)
