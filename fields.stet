@@ -13,7 +13,7 @@ internal fn entries_of(reader: Reader, text: Str) -> List<Entry> {
   if whole.is_read() { return [Entry { ..entry_of(reader, field), outcome: whole }] }
 
   var entries = List<Entry>()
-  for piece in pieces_of(field) {
+  for piece in pieces_of(field, reader.labels) {
     if not piece.all(c => c.is_space()) { entries.push(entry_of(reader, piece)) }
   }
 

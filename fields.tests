@@ -1,3 +1,4 @@
+import ./numbers { Number }
 import ./samples { britain, germany }
 
 fn reader_in(home: Str) -> Reader {
@@ -127,4 +128,52 @@ test "a refused label's message is safe to print" {
     and error.text()
       == "the label 'telU+000D' has to be one word of letters, "
         + "and not 'or' or a word that marks an extension"
+}
+
+test "an extension stays with its number, and may have labels after it" {
+  field = "020 7946 0958, ext. 12 (work), 020 7946 0959,,34"
+  expect read_in("GB", field) == ["work: +442079460958;ext=12", "+442079460959;ext=34"]
+  expect texts_in("GB", field) == ["020 7946 0958, ext. 12 (work)", "020 7946 0959,,34"]
+}
+
+test "an extension stays wherever it is in the field" {
+  tail = each(",12", " ;12", ",,12#", ";ext=12", "\nx12", " x\t12", ", (Ext, 12)", "\t,12\n#")
+  cut = each(", ", ",", ";;", "|", "\n", " or ")
+  expect read_in("GB", ["020 7946 0958{tail}"].repeat(3).join(cut))
+    == List<Text>.filled(3, "+442079460958;ext=12")
+}
+
+test "a long run after one pause is an extension only with its closing #" {
+  expect read_in("DE", "030123456,030654321{each("#", "\t#")} | 030111111")
+    == ["+4930123456;ext=030654321", "+4930111111"]
+  expect read_in("DE", "030123456,030654321\t#12") == ["+4930123456", "+4930654321;ext=12"]
+  expect read_in("DE", "030123456 x12\n#34") == ["+4930123456;ext=12", too_short]
+}
+
+test "a number has just one extension" {
+  expect read_in("DE", "030123456,12,654321") == ["+4930123456;ext=12", "+49654321"]
+  expect read_in("DE", "030123456 x12,,030654321") == ["+4930123456;ext=12", "+4930654321"]
+}
+
+test "what isn't read as an extension is cut off" {
+  expect read_in("GB", "020 7946 0958,,020 7946 0959") == ["+442079460958", "+442079460959"]
+  expect read_in("GB", "020 7946 0958, ext.") == ["+442079460958", "the extension is unclear"]
+  expect read_in("GB", "020 7946 0958 (work), ext. 12") == ["work: +442079460958", too_short]
+  expect read_in("DE", "Fax,,030654321") == ["fax: {too_short}", "+4930654321"]
+}
+
+test "a bad number's extension doesn't pass for a number" {
+  expect read_in("DE", "030 12,654321") == [too_short]
+  expect read_in("DE", "Telex 030 123456,654321") == ["unexpected character 'T'"]
+}
+
+test "printed numbers, joined by a comma and a space, read back" (draws: List<(u32, u64?)>) {
+  numbers = draws.map(((local, extension)) => Number {
+    country_code: "49",
+    national: "30{local.zero_pad(4)}",
+    extension: extension.map(it => "0{it}"),
+  })
+
+  entries = reader_in(each("DE", "GB")).parse_field(numbers.map(it => it.text()).join(", "))
+  expect entries.map(entry => entry.outcome) == numbers.map(number => Outcome.number(number))
 }

@@ -45,7 +45,7 @@ fn Labels.at_start(self, chars: [Char]) -> Labeled {
   Labeled { labels, rest }
 }
 
-fn Labels.at_end(self, chars: [Char]) -> Labeled {
+internal fn Labels.at_end(self, chars: [Char]) -> Labeled {
   from chars
 
   var labels = List<Text>(), rest = chars

@@ -139,7 +139,7 @@ pub fn scan(text: Str) -> Written fails Problem {
 }
 
 // Reads all that follows the main part, which has to be a label and then one run of digits.
-fn extension_in(tail: [Char]) -> Text fails Problem {
+internal fn extension_in(tail: [Char]) -> Text fails Problem {
   require not tail.is_empty()
   claim succeeds == is_extension(tail)
   claim if fails problem {
@@ -157,9 +157,7 @@ fn extension_in(tail: [Char]) -> Text fails Problem {
   // More digits after a gap may be another extension, or a second number.
   rest = tail[start..]
   end = rest.find_where(c => mark(c) is not :digit) else rest.size
-  if end == 0 or not rest[end..].all(c => c == '#' or mark(c) is :spacer | :close) {
-    fail :unclear_extension
-  }
+  if end == 0 or not rest[end..].all(can_close_extension) { fail :unclear_extension }
 
   // A label, a second pause or a closing # shows that a long run isn't a second number.
   is_marked = start > 1 or not is_pause(tail[0]) or rest[end..].has('#')
@@ -190,6 +188,8 @@ fn is_extension_label(label: [Char]) -> Bool {
 
   extension_labels.has(word)
 }
+
+internal fn can_close_extension(c: Char) -> Bool { c == '#' or mark(c) is :spacer | :close }
 
 internal fn is_pause(c: Char) -> Bool { c is ',' | ';' }
 
