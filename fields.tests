@@ -1,3 +1,4 @@
+import ./entries { Outcome }
 import ./numbers { Number }
 import ./samples { britain, germany }
 
@@ -15,6 +16,7 @@ fn texts_in(home: Str, field: Str) -> List<Text> {
 }
 
 const too_short = "the number is too short"
+const unclear = "it's unclear where one number ends and the next begins"
 
 test "a field is cut at each sign, break and or" {
   cut = each(",", "; ", "|", "\t", "\r\n", "\u{85}", "\u{2028}", " or ", "\u{a0}OR\n", " Or or ")
@@ -176,4 +178,50 @@ test "printed numbers, joined by a comma and a space, read back" (draws: List<(u
 
   entries = reader_in(each("DE", "GB")).parse_field(numbers.map(it => it.text()).join(", "))
   expect entries.map(entry => entry.outcome) == numbers.map(number => Outcome.number(number))
+}
+
+test "a slash inside a number doesn't cut" {
+  expect read_in("DE", each("030 / 123456", "/030/123456//")) == ["+4930123456"]
+  expect texts_in("DE", " /030/123456// ") == ["/030/123456//"]
+}
+
+test "a slash cuts where just one way works" {
+  field = "030123456{each("/", "//", " / / ", "\u{ff0f}")}030654321"
+  expect read_in("DE", field) == ["+4930123456", "+4930654321"]
+  expect texts_in("DE", field) == ["030123456", "030654321"]
+  expect read_in("DE", "030 123456 / Fax 030 654321") == ["+4930123456", "fax: +4930654321"]
+  expect read_in("GB", "020/7946 0958 / 07700/900123") == ["+442079460958", "+447700900123"]
+  expect read_in("DE", "+44 20 7946 0958 / 49 171 1234567")
+    == ["+442079460958", "the number could be +49491711234567 or +491711234567"]
+}
+
+test "a piece is unclear if several ways work" {
+  expect read_in("DE", "030 1234 / 030 5678") == [unclear]
+  expect reader_in("DE").parse("030 1234 / 030 5678").text() == "+493012340305678"
+  expect read_in("DE", "Tel 030 1234/030 5678; 030 123456") == ["tel: {unclear}", "+4930123456"]
+  expect read_in("GB", "020 7946 0958 / Fax / 020 7946 0959") == [unclear]
+  expect read_in("DE", "+49 30 1234/567890") == [unclear]
+  expect read_in("GB", "+49 30 1234/567890") == ["+49301234567890"]
+}
+
+test "a piece keeps the problem that it has uncut if no way works" {
+  expect read_in("GB", "020 7946 0958/9") == ["the number is too long"]
+  expect read_in("GB", "020 7946 0958 / ask Sam") == ["unexpected character 'a'"]
+}
+
+test "the one slash that works is found among many" {
+  field = "020 7946 0958{" /-".repeat(9)} / Fax {"-/".repeat(9)} 020 7946 0959"
+  expect read_in("GB", field) == ["+442079460958", "fax: +442079460959"]
+}
+
+test "the longest spelling can have a slash after each digit, and an extension of any length" {
+  number = "0/0/4/9/0/1/2/3/4/5/6/7/8/9/0/1/2/3/x{"7".repeat(40)}"
+  expect read_in("GB", "{number} / +44 20 7946 0958")
+    == ["+491234567890123;ext={"7".repeat(40)}", "+442079460958"]
+}
+
+test "an extension stays with its number before a slash" {
+  tail = each(",12", ",,12", ", ext. 12", "\nx12#")
+  expect read_in("GB", "020 7946 0958{tail} (work) / 020 7946 0959{tail}/+44 20 7946 0950")
+    == ["work: +442079460958;ext=12", "+442079460959;ext=12", "+442079460950"]
 }

@@ -34,6 +34,8 @@ pub type Problem =
   // An extension's label isn't followed by one run of digits. Or the text ends with digits that may
   // or may not be an extension: some in brackets, or over six after a lone comma or semicolon.
   | unclear_extension
+  // There are several ways to tell a field's numbers apart at its slashes. `parse` never gives it.
+  | unclear_boundary
 
 Problem is Shown {
   fn text(self) -> Text {
@@ -47,6 +49,7 @@ Problem is Shown {
       :unexpected(c) if c.is_unsafe_to_print() => "unexpected character {printable(c)}"
       :unexpected(c) => "unexpected character '{c}'"
       :unclear_extension => "the extension is unclear"
+      :unclear_boundary => "it's unclear where one number ends and the next begins"
     }
   }
 }

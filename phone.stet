@@ -150,6 +150,15 @@ pub fn Reader.regions(self, number: Number) -> List<Text> {
   owners.filter(plan => plan.leading_size(number.national) == longest).map(plan => plan.region)
 }
 
+// Whether it's more digits than any number has, even with every prefix in front of it.
+internal fn Reader.is_too_many(self, digit_count: Size) -> Bool {
+  after_home_prefix = digit_count - max(@home.exit_prefix.size, @home.domestic_prefix.size)
+  @plans.all(plan => {
+    national_size = after_home_prefix - plan.country_code.size - plan.domestic_prefix.size
+    plan.lengths.all(length => national_size > length)
+  })
+}
+
 // Two correct spellings of a number give equal values, even to readers with different homes.
 pub proof fn spellings_agree(a: Reader, a_text: Str, b: Reader, b_text: Str, number: Number) {
   require scan(a_text) returns written and is_dialed(written, a.home, a.plans, number)

@@ -1,6 +1,7 @@
 // Cuts a field into the pieces that may each hold a number. Slashes are left for later.
 
 import ./labels { Labels, skip_end, skip_start }
+import ./slashes { is_slash }
 import ./written { can_close_extension, extension_in, mark, is_tab_or_line_break, is_pause }
 
 // Some of the pieces may be blank.
@@ -51,10 +52,10 @@ fn extension_size(chars: [Char], labels: Labels) -> Size? {
   none
 }
 
-// Whether the text is an extension and perhaps some labels, up to the first cut from `end` on.
+// Whether the text is an extension and perhaps some labels, up to a cut or slash from `end` on.
 fn is_whole_extension(tail: [Char], end: Size, labels: Labels) -> Bool {
   var stop = end
-  while stop < tail.size and cut_size(tail, stop) is none {
+  while stop < tail.size and cut_size(tail, stop) is none and not is_slash(tail[stop]) {
     if mark(tail[stop]) is :digit { return false }
     stop += 1
   }

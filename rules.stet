@@ -258,7 +258,7 @@ pub spec fn is_right_misfit(written: Written, home: Plan, plans: [Plan], problem
     :wrong_length => short and long
     :wrong_leading_digits => not (short or long or has_unknown_code(written, home, plans))
     :unknown_country => not (short or long) and has_unknown_code(written, home, plans)
-    :ambiguous(_) | :unexpected(_) | :unclear_extension => false
+    :ambiguous(_) | :unexpected(_) | :unclear_extension | :unclear_boundary => false
   }
 }
 

@@ -244,7 +244,7 @@ test "a number that's too short can be finished, and one that's too long can be 
       :wrong_length => expect can_finish and can_cut
       :wrong_leading_digits | :unknown_country => expect not can_finish and not can_cut
       :ambiguous(_) => {}
-      :unexpected(_) | :unclear_extension => expect false
+      :unexpected(_) | :unclear_extension | :unclear_boundary => expect false
     }
   }
 }
