@@ -15,9 +15,16 @@ internal fn entries_of(reader: Reader, text: Str) -> List<Entry> {
   }
 
   var entries = List<Entry>()
-  for piece in pieces_of(field, reader.labels) {
-    if piece.all(c => c.is_space()) { continue }
-    entries.append(settle_slashes(reader, piece, entry_of(reader, piece)))
+  for piece in pieces_of(reader, field) {
+    if piece.chars.all(c => c.is_space()) { continue }
+    uncut = entry_of(reader, piece.chars)
+    entries.append(
+      if piece.is_unclear {
+        [as_unclear(uncut)]
+      } else {
+        settle_slashes(reader, piece.chars, uncut)
+      }
+    )
   }
 
   entries
@@ -28,6 +35,10 @@ fn settle_slashes(reader: Reader, piece: [Char], take uncut: Entry) -> List<Entr
   match cuts_of(reader, piece) {
     :no_way => [uncut]
     :one_way(parts) if not uncut.outcome.is_read() => parts.map(part => entry_of(reader, part))
-    :one_way(_) | :several_ways => [Entry { ..uncut, outcome: :problem(:unclear_boundary) }]
+    :one_way(_) | :several_ways => [as_unclear(uncut)]
   }
+}
+
+fn as_unclear(take entry: Entry) -> Entry {
+  Entry { ..entry, outcome: :problem(:unclear_boundary) }
 }

@@ -1,9 +1,11 @@
 import ./entries { Outcome }
 import ./numbers { Number }
-import ./samples { britain, germany }
+import ./samples { britain, germany, italy, united_states }
 
 fn reader_in(home: Str) -> Reader {
-  Reader.new([britain, germany], home, labels: ["tel", "work", "mobile", "fax", "Büro"])
+  Reader.new([britain, germany, italy, united_states], home, labels: [
+    "tel", "work", "mobile", "fax", "Büro",
+  ])
 }
 
 // An entry's labels, and then its number or problem.
@@ -224,4 +226,36 @@ test "an extension stays with its number before a slash" {
   tail = each(",12", ",,12", ", ext. 12", "\nx12#")
   expect read_in("GB", "020 7946 0958{tail} (work) / 020 7946 0959{tail}/+44 20 7946 0950")
     == ["work: +442079460958;ext=12", "+442079460959;ext=12", "+442079460950"]
+}
+
+test "an area code between a comma and a slash isn't taken for an extension" {
+  pause = each(",", ";", ";;")
+  expect read_in("GB", "020/7946 0958{pause}{each("020", "20")}/7946 0959")
+    == ["+442079460958", "+442079460959"]
+  expect read_in("US", "212/555-0123{pause}212/555-0124") == ["+12125550123", "+12125550124"]
+  expect read_in("DE", "030/123456{pause}{each("030/", "030 / ", "0049/30/")}654321")
+    == ["+4930123456", "+4930654321"]
+}
+
+test "an extension between a comma and a slash doesn't join the next number" {
+  pause = each(",", ",,")
+  expect read_in("DE", "030 123456{pause}12 / {each("030", "+49 30", "0049 30")} 654321")
+    == ["+4930123456;ext=12", "+4930654321"]
+  expect read_in("DE", "030 123456{pause}654321 / 171 1234567")
+    == ["+4930123456;ext=654321", "+491711234567"]
+  expect read_in("US", "212 555 0123{pause}12 / 212 555 0124")
+    == ["+12125550123;ext=12", "+12125550124"]
+
+  // As one number, 12 / 020 7946 would be valid.
+  expect read_in("GB", "020 7946 0958{pause}12 / 020 7946") == ["the extension is unclear"]
+}
+
+test "a bad number with a slash doesn't spoil the one before its comma" {
+  expect read_in("GB", "020/7946 0958;020/7946") == ["+442079460958", too_short]
+  expect read_in("US", "212/555-0123,212/555") == ["+12125550123", too_short]
+}
+
+test "digits between a comma and a slash are unclear if nothing says what they are" {
+  expect read_in("IT", "06/123456,06/354321; 06 111111") == [unclear, "+3906111111"]
+  expect read_in("DE", each("030 123456,012 / 030 654321", "030 123456,30/654321")) == [unclear]
 }

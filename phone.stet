@@ -159,6 +159,12 @@ internal fn Reader.is_too_many(self, digit_count: Size) -> Bool {
   })
 }
 
+// Whether the digits start with one of the home's prefixes.
+internal fn Reader.has_prefix(self, digits: Str) -> Bool {
+  @home.is_exit(digits)
+    or (not @home.domestic_prefix.is_empty() and digits.starts_with(@home.domestic_prefix))
+}
+
 // Two correct spellings of a number give equal values, even to readers with different homes.
 pub proof fn spellings_agree(a: Reader, a_text: Str, b: Reader, b_text: Str, number: Number) {
   require scan(a_text) returns written and is_dialed(written, a.home, a.plans, number)

@@ -1,25 +1,37 @@
 // Cuts a field into the pieces that may each hold a number. Slashes are left for later.
 
 import ./labels { Labels, skip_end, skip_start }
-import ./slashes { is_slash }
-import ./written { can_close_extension, extension_in, mark, is_tab_or_line_break, is_pause }
+import ./phone { Reader }
+import ./slashes { is_slash, role_of_first_digits }
+import ./written { can_close_extension, extension_in, is_pause, is_tab_or_line_break, mark }
+
+// It's unclear if what's kept in it as an extension could as well start another number.
+internal data Piece { chars: [Char], is_unclear: Bool }
+
+// `size` counts from the number's last digit to the extension's last digit or #.
+type Extension { size: Size, is_unclear: Bool }
 
 // Some of the pieces may be blank.
-internal fn pieces_of(field: [Char], labels: Labels) -> List<[Char]> {
-  var pieces = List<[Char]>(), start = 0, at = 0
+internal fn pieces_of(reader: Reader, field: [Char]) -> List<Piece> {
+  from field
+
+  var pieces = List<Piece>(), start = 0, at = 0, is_unclear = false
   while at < field.size {
     if cut_size(field, at) is some(size) {
-      pieces.push(field[start..at])
+      pieces.push(Piece { chars: field[start..at], is_unclear })
       at += size
       start = at
-    } else if mark(field[at]) is :digit and extension_size(field[at + 1..], labels) is some(size) {
-      at += 1 + size
+      is_unclear = false
+    } else if mark(field[at]) is :digit
+        and extension_after(reader, field[at + 1..]) is some(extension) {
+      at += 1 + extension.size
+      if extension.is_unclear { is_unclear = true }
     } else {
       at += 1
     }
   }
 
-  pieces.push(field[start..])
+  pieces.push(Piece { chars: field[start..], is_unclear })
   pieces
 }
 
@@ -33,9 +45,9 @@ fn cut_size(field: [Char], at: Size) -> Size? {
   if before.is_space() and after.is_space() { 2 } else { none }
 }
 
-// If the text after a digit starts with an extension, returns its size up to its last digit or #.
-// The number itself isn't looked at, so even a bad one's extension never passes for another number.
-fn extension_size(chars: [Char], labels: Labels) -> Size? {
+// Returns the extension that the text after a digit starts with, if any. The number itself isn't
+// looked at, so even a bad one's extension never passes for another number.
+fn extension_after(reader: Reader, chars: [Char]) -> Extension? {
   tail = skip_start(chars, c => mark(c) is :spacer | :open | :close)
   if mark(try tail.first()) is not :other { return none }
 
@@ -45,11 +57,24 @@ fn extension_size(chars: [Char], labels: Labels) -> Size? {
   hash_end = digits_end + skip_end(tail[digits_end..closing_end], c => c != '#').size
 
   // A # on the next line may close this extension, or belong to what follows it.
-  for end in [hash_end, digits_end] {
-    if is_whole_extension(tail, end, labels) { return chars.size - tail.size + end }
+  end = try [hash_end, digits_end].first_where(end => is_whole_extension(tail, end, reader.labels))
+  size = chars.size - tail.size + end
+  has_word = not tail[..tail.size - from_digits.size].all(is_pause)
+  if has_word { return Extension { size, is_unclear: false } }
+
+  match role_of_first_digits(reader, up_to_cut(from_digits)) {
+    :extension => Extension { size, is_unclear: false }
+    :unclear => Extension { size, is_unclear: true }
+    :next_number => none
+  }
+}
+
+fn up_to_cut(chars: [Char]) -> [Char] {
+  for at in 0..chars.size {
+    if cut_size(chars, at) is not none { return chars[..at] }
   }
 
-  none
+  chars
 }
 
 // Whether the text is an extension and perhaps some labels, up to a cut or slash from `end` on.

@@ -3,7 +3,7 @@
 import ./entries { entry_of }
 import ./labels { skip_start }
 import ./phone { Reader }
-import ./written { mark }
+import ./written { digits_in, mark }
 
 // The ways to cut a piece at one or more slashes so that each part is read.
 internal type Cuts = no_way | one_way(List<[Char]>) | several_ways
@@ -23,10 +23,7 @@ internal fn cuts_of(reader: Reader, piece: [Char]) -> Cuts {
     for end in start + 1..=farthest_end(reader, piece, bounds, start) {
       is_uncut = start == 0 and end == last
       if is_uncut or ways[end] is :zero { continue }
-      if not entry_of(reader, part_of(piece, bounds[start], bounds[end])).outcome.is_read() {
-        continue
-      }
-
+      if not is_read(reader, part_of(piece, bounds[start], bounds[end])) { continue }
       ways[start] = if ways[start] is :zero and ways[end] is :one(_) { :one(end) } else { :several }
       if ways[start] is :several { break }
     }
@@ -46,6 +43,52 @@ internal fn cuts_of(reader: Reader, piece: [Char]) -> Cuts {
 
   :one_way(parts)
 }
+
+// What the digits after a comma or a semicolon are.
+internal type Role = extension | next_number | unclear
+
+// `chars` goes from digits that would do as an extension to the next cut. If a slash follows them,
+// they could also be the next number's area code, as in 030/123456;030/654321.
+internal fn role_of_first_digits(reader: Reader, chars: [Char]) -> Role {
+  [_, slash, _, ..] = bounds_of(chars) else return :extension
+  after_slash = part_of(chars, slash, chars.size)
+  next_digit = chars.size - skip_start(after_slash, c => mark(c) is not :digit).size
+  role(
+    number_starts_before: starts_with_number(reader, chars, past: next_digit),
+    number_starts_after: starts_with_number(reader, after_slash, past: 0),
+    prefix_before: starts_with_prefix(reader, chars[..slash]),
+    prefix_after: starts_with_prefix(reader, after_slash),
+  )
+}
+
+// Each column is about what comes before the slash, or what comes after it.
+table role(
+  number_starts_before: Bool,
+  number_starts_after: Bool,
+  prefix_before: Bool,
+  prefix_after: Bool,
+) -> Role {
+  false | true | _     | _     => :extension
+  _     | _    | false | true  => :extension
+  _     | _    | true  | false => :next_number
+  true  | true | _     | _     => :unclear
+  _     | _    | _     | _     => :next_number
+}
+
+// Whether a first part that goes beyond the position `past` is read.
+fn starts_with_number(reader: Reader, chars: [Char], past: Int) -> Bool {
+  bounds = bounds_of(chars)
+  ends = bounds[..=farthest_end(reader, chars, bounds, 0)]
+  ends.any(end => end > past and is_read(reader, chars[..end]))
+}
+
+// A plus sign counts as a prefix.
+fn starts_with_prefix(reader: Reader, chars: [Char]) -> Bool {
+  first = chars.first_where(c => mark(c) is :plus | :digit) else return false
+  mark(first) is :plus or reader.has_prefix(digits_in(chars))
+}
+
+fn is_read(reader: Reader, part: [Char]) -> Bool { entry_of(reader, part).outcome.is_read() }
 
 // Returns where a part could start or end: the piece's two ends, and slashes between its digits.
 //

@@ -229,7 +229,7 @@ fn has_plus(chars: [Char]) -> Bool fails Problem {
   true
 }
 
-fn digits_in(chars: [Char]) -> Text {
+internal fn digits_in(chars: [Char]) -> Text {
   claim result.bytes == digits_of(chars)
 
   var digits = ""
