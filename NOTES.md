@@ -58,6 +58,7 @@
 ## Fields
 - A field is cut at each comma, semicolon, |, tab and line break, and at "or" between white space,
   unless that's inside a number's extension, or the whole field is read as a single number.
+- An invisible mark isn't white space, so a piece with nothing else gives an entry that's too short.
 - A slash cuts where just one way to cut the piece gives numbers. If several do, it's unclear.
 - The full-width ／ is a slash. Slashes with only white space between them are in a row.
 - What follows a slash has no plus sign unless it's written there, so +49 30 1234/567890 is unclear

@@ -42,6 +42,8 @@ test "one bad entry doesn't spoil the others" {
 
 test "a blank piece gives no entry" { expect read_in("GB", each("", " ,;\n", "\u{3000}")) == [] }
 
+test "an invisible mark isn't white space" { expect read_in("GB", "\u{feff}") == [too_short] }
+
 test "digits after a cut are an entry of their own" {
   expect read_in("GB", "020 7946 0958, 12") == ["+442079460958", too_short]
   expect texts_in("GB", "020 7946 0958, 12") == ["020 7946 0958", "12"]
