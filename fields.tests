@@ -261,3 +261,9 @@ test "digits between a comma and a slash are unclear if nothing says what they a
   expect read_in("IT", "06/123456,06/354321; 06 111111") == [unclear, "+3906111111"]
   expect read_in("DE", each("030 123456,012 / 030 654321", "030 123456,30/654321")) == [unclear]
 }
+
+// test/large_fields.stet tries other text between them.
+test "a field of 10,000 numbers is read" {
+  field = List<Text>.filled(10_000, "020 7946 0958").join(" / ")
+  expect read_in("GB", field) == List<Text>.filled(10_000, "+442079460958")
+}

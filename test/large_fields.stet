@@ -1,0 +1,42 @@
+// Reads fields of 10,000 numbers. Work that grew with the square of their size would take minutes.
+
+import json
+import phone { Plan, Reader }
+
+const plans_json: [u8] = embed "../demo/plans.json"
+
+const count = 10_000
+
+const number = "+442079460958"
+
+fn main() {
+  reader = Reader.new(json.decode<List<Plan>>(plans_json), home: "GB", labels: ["fax"])
+  for between in [" / ", "//", ",", "; ", "|", "\t", "\r\n", " or ", " / Fax: ", " (fax)/"] {
+    check(reader, between, List<Text>.filled(count, number))
+  }
+
+  var with_extensions = List<Text>.filled(count - 1, "{number};ext=12")
+  with_extensions.push(number)
+  for between in [",12/", ",,12,", "\nx12 / "] { check(reader, between, with_extensions) }
+
+  for between in [" / Fax / ", "/-".repeat(50)] {
+    check(reader, between, ["it's unclear where one number ends and the next begins"])
+  }
+
+  check(reader, " ", ["the number is too long"])
+  check(reader, " Fax ", ["unexpected character 'F'"])
+  check(reader, " / ask Sam / ", ["unexpected character 'a'"])
+}
+
+fn check(reader: Reader, between: Str, expected: [Text]) {
+  for written in ["020 7946 0958", "020/7946/0958"] {
+    start = Clock.monotonic()
+    entries = reader.parse_field(List<Text>.filled(count, written).join(between))
+    time = Clock.monotonic() - start
+    if entries.map(entry => entry.outcome.text()) != expected {
+      panic("wrong entries for {written} with '{between}'")
+    }
+
+    if time > 20s { panic("took {time} for {written} with '{between}'") }
+  }
+}
