@@ -17,7 +17,7 @@ fn main() {
     lengths: [9, 10],
   }
 
-  reader = Reader.new([britain], home: "GB")
+  reader = Reader.new([britain], home: "GB", labels: ["tel", "work", "mobile"])
   for text in ["(020) 7946 0958 x12", "+44 (0)20 7946 0958 ext. 12", "020 7946"] {
     number = reader.parse(text) catch problem {
       Console.print("{problem}")
@@ -26,19 +26,31 @@ fn main() {
 
     Console.print("{number}")
   }
+
+  // A whole contact field may have labels and several numbers.
+  for entry in reader.parse_field("Tel. 020 7946 0958 (work); Mobile: 07700 900123 or ask Sam") {
+    match entry.outcome {
+      :number(number) => Console.print("{number} [{entry.labels.join(", ")}]")
+      :problem(problem) => Console.print("{entry.text}: {problem}")
+    }
+  }
 }
 ```
 ```
 +442079460958;ext=12
 +442079460958;ext=12
 the number is too short
++442079460958 [tel, work]
++447700900123 [mobile]
+ask Sam: unexpected character 'a'
 ```
-demo/main.stet loads its plans from JSON, and finds the duplicates in a contact list.
+demo/main.stet loads its plans from JSON, and finds the duplicates among a contact list's fields.
 
 | Call | What it does |
 |-|-|
-| `Reader.new(plans, home)` | Checks the plans, and fails with a `PlanError` that names a bad one. |
+| `Reader.new(plans, home, labels = [])` | Checks the plans and the labels, and fails with a `PlanError` that names a bad one. |
 | `reader.parse(text)` | Returns a `Number { country_code, national, extension }`, which you can compare, print and use as a key. Otherwise it fails with a `Problem`. |
+| `reader.parse_field(text)` | Returns a field's entries in the order written. An `Entry` has its `text`, its `labels` and an `outcome`, which is `:number(number)` or `:problem(problem)`. |
 | `reader.regions(number)` | Lists the regions that a number belongs to. Where they share a country code, the longest leading digits win, and a tie lists them all. A number that you build has none unless its `national` is all ASCII digits. |
 
 In a plan, a prefix is `""` if the region has none. `leading_digits` and `lengths` describe the
@@ -54,6 +66,7 @@ longer than all its lengths, since no number could start that way.
 | `:wrong_leading_digits`, `:unknown_country` | No plan has numbers that start that way. |
 | `:unexpected(char)` | There's a word or a sign that isn't understood. Nothing is skipped silently. |
 | `:unclear_extension` | A label isn't followed by one run of digits, the extension may be a second number, or the number ends inside brackets, as `030 123456 (12)` and `030 123456 (12` do. |
+| `:unclear_boundary` | Only in a field: its slashes leave it unclear where one number ends and the next begins. |
 
 ## What it reads
 - **Correct spellings:** `+44 20…`, the home's exit prefix and then `44 20…`, and at home, `020…`
@@ -83,7 +96,32 @@ Some text from an export would otherwise pass for another number. The examples a
   `:unclear_extension`, since they may be a second number, as in `030123456;030654321`. A long PIN
   is read after a label, after two pauses (`,,030654321`) or with a closing `#` (`,030654321#`).
 
+## Reading a field
+`parse_field` cuts a field up, and reads each part as `parse` would.
+- **It cuts** at each comma, semicolon, `|`, tab and line break, and at `or` with white space on both
+  sides. A blank piece gives no entry. An extension stays with its number, as in
+  `020 7946 0958, ext. 12` and `020 7946 0958,,12`, even if the number is refused. A field that
+  `parse` reads as a number, or as ambiguous, is one piece.
+- **Labels** are the words that you supply, and none is built in. Each is one word of letters in any
+  script, and isn't `or` or a word that marks an extension, or else it's refused with `:bad_label`.
+  They match as whole words in either case, at the start or the end of a piece, and are set aside
+  with their brackets and any full stop or colon. Any other word is `:unexpected`, and so is a label
+  between two numbers with nothing that cuts.
+- **A slash** cuts if there's just one way to cut the piece, at some of its slashes or at none, so
+  that each part is a number or is ambiguous. If there are several, the piece is one entry with
+  `:unclear_boundary`, as `030 1234 / 030 5678` is in Germany. If there's none, it's one entry with
+  the problem that it has uncut, so one bad number does spoil those that slashes join it to.
+- **Digits between a comma or semicolon and a slash** may be an extension, as in
+  `030 123456,12 / 030 654321`, or an area code, as in `030/123456;030/654321`. The plans and the
+  dialing prefixes settle it, by a rule in NOTES.md, or else it's `:unclear_boundary`.
+
 ## What it can't tell
+**Spaces alone never cut a field.** In Britain, `020 7946 0958 020 7946 0959` is too long. Where
+lengths vary, two numbers can pass for one with no warning: in Germany, `030 1234 030 5678` gives
++493012340305678.
+
+Labels follow Unicode's default rules for case, so the Turkish `İŞ` matches `İş` but not `iş`.
+
 A lost plus sign can still give another number, with no warning:
 - **Where the home has no domestic prefix,** digits that are valid as they stand are the proper way
   to dial, and win. In Italy, `393 123 4567` is the mobile +393931234567. So `39 06 123 4567` gives
