@@ -120,6 +120,10 @@ Some text from an export would otherwise pass for another number. The examples a
 lengths vary, two numbers can pass for one with no warning: in Germany, `030 1234 030 5678` gives
 +493012340305678.
 
+A word between a number and its extension parts them, so `030 123456 (work),654321` gives two
+numbers. Digits between a comma and a slash start the next number if only that reading is valid, so
+`020 7946 0958,12 / 7946 0959` gives +441279460959 as its second.
+
 Labels follow Unicode's default rules for case, so the Turkish `İŞ` matches `İş` but not `iş`.
 
 A lost plus sign can still give another number, with no warning:
@@ -140,11 +144,11 @@ Only `.` is refused as a spreadsheet's decimal point. The full-width `．` is sp
 
 ## What's proved
 These hold for any plans and any text. The claims are in phone.stet and written.stet, and their
-terms are in rules.stet and text_rules.stet.
+terms are in rules.stet, text_rules.stet and field_rules.stet.
 
 **Plans**
-- `Reader.new` accepts plans just when they're sound and one of them is the home's. A refusal names
-  a fault that they really have.
+- `Reader.new` accepts plans just when they're sound, one of them is the home's, and each label is
+  allowed. A refusal names a fault that they really have, or a label that really isn't allowed.
 - In plans that are accepted, each entry of leading digits is a valid number or the start of one.
 
 **The text**
@@ -183,6 +187,13 @@ terms are in rules.stet and text_rules.stet.
   a tab or a line break is between two digits, or they're written as a spreadsheet's decimal.
 - `regions` lists just the plans that allow the number with the longest leading digits, in order.
 
+**A field**
+- Nothing panics, and `parse_field` always ends.
+- Every digit of a field is in the text of just one entry, in order.
+- A field that `parse` reads as a number gives one entry. That has the same number, or, only if the
+  field has a slash, `:unclear_boundary`.
+- An entry's number is valid by one of the plans.
+
 ## Where the proofs stop
 - They don't say that your plans match the real ones, or what the writer meant. An extension with
   no label is read as part of the main number, unless it's inside a bracket at the end. So
@@ -192,10 +203,16 @@ terms are in rules.stet and text_rules.stet.
 - Unicode's tables say which characters are digits, spaces, dashes and invisible. That no visible
   letter counts as spacing, apart from `ー`, is tested for every character, and isn't proved. So is
   the list of tabs and line breaks.
-- They don't limit time or memory. Entries of several hundred kilobytes are tested.
+- They don't limit time or memory. Entries of several hundred kilobytes are tested, and so are
+  fields of 10,000 numbers. A field takes longer the more slashes there are inside each number.
 
 These are only tested: printing, that a printed number reads back, `tel:` in capitals or with spaces
 around it, the choice between `:unexpected` and `:unclear_extension` and which character is blamed
 (except as above), and reading plans from JSON. No rule is left to a check at run time.
 tests/model.tests also compares the answers and the refusals with a model that writes out every
 spelling of every number, in small generated plans.
+
+For a field, these are only tested: where it's cut, which slashes cut and when they're unclear, how
+labels are found, that an entry's number is the one in its text, and that printed numbers joined by
+a comma and a space read back. tests/field_model.tests compares fields with a model that tries every
+way to cut them. Digits between a comma and a slash are tested only by examples.

@@ -3,6 +3,7 @@
 import ./labels { skip_end, skip_start }
 import ./numbers { Number, Problem }
 import ./phone { Reader }
+import ./text_rules { digits_of, spaces_have_no_digits }
 
 pub data Entry {
   // As it was written, without white space at its ends.
@@ -27,16 +28,31 @@ Outcome is Shown {
 internal fn Outcome.is_read(self) -> Bool { self is :number(_) | :problem(:ambiguous(_)) }
 
 internal fn entry_of(reader: Reader, chars: [Char]) -> Entry {
-  trimmed = skip_end(skip_start(chars, c => c.is_space()), c => c.is_space())
+  claim digits_of(result.text.char_list()) == digits_of(chars)
+  claim reader.allows(result.outcome)
+
+  trimmed = trim(chars)
   labeled = reader.labels.set_aside(trimmed)
-  Entry {
-    text: Text.from_chars(trimmed),
-    labels: labeled.labels,
-    outcome: outcome_of(reader, Text.from_chars(labeled.rest)),
-  }
+  text = Text.from_chars(trimmed)
+  prove text.char_list() == trimmed
+  Entry { text, labels: labeled.labels, outcome: outcome_of(reader, Text.from_chars(labeled.rest)) }
 }
 
 internal fn outcome_of(reader: Reader, text: Str) -> Outcome {
+  claim if reader.parse(text) returns number { result == :number(number) }
+  claim reader.allows(result)
+
   number = reader.parse(text) catch problem { return :problem(problem) }
   :number(number)
+}
+
+fn trim(chars: [Char]) -> [Char] {
+  claim digits_of(result) == digits_of(chars)
+
+  from_first = skip_start(chars, c => c.is_space())
+  trimmed = skip_end(from_first, c => c.is_space())
+  proof spaces_have_no_digits(chars[..chars.size - from_first.size])
+  proof spaces_have_no_digits(from_first[trimmed.size..])
+  prove digits_of(from_first) == digits_of(chars)
+  trimmed
 }

@@ -29,6 +29,7 @@ test "a field is cut at each sign, break and or" {
 
 test "spaces alone never cut, and nor does an or that lacks white space on one side" {
   expect read_in("GB", "020 7946 0958   020 7946 0959") == ["the number is too long"]
+  expect read_in("DE", "030 1234 030 5678") == ["+493012340305678"]
   field = each("020 7946 0958 or020", "020 7946 0958or 020", "or 020 7946 0958", "020 7946 0958 or")
   expect read_in("GB", field) == ["unexpected character 'o'"]
 }
@@ -165,6 +166,7 @@ test "what isn't read as an extension is cut off" {
   expect read_in("GB", "020 7946 0958,,020 7946 0959") == ["+442079460958", "+442079460959"]
   expect read_in("GB", "020 7946 0958, ext.") == ["+442079460958", "the extension is unclear"]
   expect read_in("GB", "020 7946 0958 (work), ext. 12") == ["work: +442079460958", too_short]
+  expect read_in("DE", "030 123456 (work),654321") == ["work: +4930123456", "+49654321"]
   expect read_in("DE", "Fax,,030654321") == ["fax: {too_short}", "+4930654321"]
 }
 
@@ -250,6 +252,10 @@ test "an extension between a comma and a slash doesn't join the next number" {
 
   // As one number, 12 / 020 7946 would be valid.
   expect read_in("GB", "020 7946 0958{pause}12 / 020 7946") == ["the extension is unclear"]
+}
+
+test "digits between a comma and a slash start the next number if only that reading is valid" {
+  expect read_in("GB", "020 7946 0958,12 / 7946 0959") == ["+442079460958", "+441279460959"]
 }
 
 test "a bad number with a slash doesn't spoil the one before its comma" {

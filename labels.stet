@@ -2,6 +2,7 @@
 
 import unicode
 import ./plans { PlanError }
+import ./text_rules { can_be_label }
 import ./written { extension_labels, mark }
 
 // Each label as the caller spelled it, by a key that ignores case.
@@ -12,6 +13,11 @@ internal data Labeled { labels: List<Text>, rest: [Char] }
 
 // Fails with the first word that can't be a label.
 internal fn Labels.new(words: [Text]) -> Labels fails PlanError {
+  claim succeeds == words.all(word => can_be_label(word))
+  claim if fails error {
+    error is :bad_label(word) and words.has(word) and not can_be_label(word)
+  }
+
   var spellings = Map<Text, Text>()
   for word in words {
     key = unicode.name_key(word)

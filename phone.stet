@@ -9,6 +9,7 @@ part proofs/phone
 
 import ./dialing
 import ./entries
+import ./field_rules { digits_of_entries, is_just }
 import ./fields
 import ./labels { Labels }
 import ./numbers
@@ -21,7 +22,7 @@ import ./rules {
 import ./text_rules {
   can_be_label, digits_of, has_break_among_digits, is_plain, is_plus, is_whole_decimal,
 }
-import ./written { plain_text_is_scanned, scan }
+import ./written { Written, plain_text_is_scanned, scan }
 
 pub type Plan = plans.Plan
 pub type PlanError = plans.PlanError
@@ -126,7 +127,20 @@ pub fn Reader.parse(self, text: Str) -> Number fails Problem {
 
 // Reads a contact's whole phone field, and returns its entries in the order written. Each has a
 // number or a problem, so a bad one doesn't spoil the others.
-pub fn Reader.parse_field(self, text: Str) -> List<Entry> { fields.entries_of(self, text) }
+pub fn Reader.parse_field(self, text: Str) -> List<Entry> {
+  claim terminates
+
+  // Every digit is in the text of just one entry, in order.
+  claim digits_of_entries(result) == digits_of(text.char_list())
+
+  // A single number stays that number, unless a slash leaves it unclear.
+  claim if @parse(text) returns number { is_just(result, number, text.char_list()) }
+
+  // No entry has a number that the plans don't allow.
+  claim every entry in result { @allows(entry.outcome) }
+
+  fields.entries_of(self, text)
+}
 
 // Returns the regions that a number belongs to, in the order of their plans. Where several plans
 // allow it, the longest leading digits win, so a plan can carve its area codes out of another's.
@@ -152,6 +166,14 @@ pub fn Reader.regions(self, number: Number) -> List<Text> {
 
 // Whether it's more digits than any number has, even with every prefix in front of it.
 internal fn Reader.is_too_many(self, digit_count: Size) -> Bool {
+  claim every written: Written {
+    every number: Number {
+      if result and written.digits.size >= digit_count {
+        not can_mean(written, @home, @plans, number)
+      }
+    }
+  }
+
   after_home_prefix = digit_count - max(@home.exit_prefix.size, @home.domestic_prefix.size)
   @plans.all(plan => {
     national_size = after_home_prefix - plan.country_code.size - plan.domestic_prefix.size
@@ -163,6 +185,15 @@ internal fn Reader.is_too_many(self, digit_count: Size) -> Bool {
 internal fn Reader.has_prefix(self, digits: Str) -> Bool {
   @home.is_exit(digits)
     or (not @home.domestic_prefix.is_empty() and digits.starts_with(@home.domestic_prefix))
+}
+
+// Whether it's a problem, or a number that's valid by one of the plans.
+internal spec fn Reader.allows(self, outcome: Outcome) -> Bool {
+  if outcome is :number(number) {
+    any plan in @plans {
+      plan.country_code == number.country_code and is_valid(number.national.bytes, plan)
+    }
+  }
 }
 
 // Two correct spellings of a number give equal values, even to readers with different homes.

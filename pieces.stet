@@ -3,6 +3,7 @@
 import ./labels { Labels, skip_end, skip_start }
 import ./phone { Reader }
 import ./slashes { is_slash, role_of_first_digits }
+import ./text_rules { digits_of }
 import ./written { can_close_extension, extension_in, is_pause, is_tab_or_line_break, mark }
 
 // It's unclear if what's kept in it as an extension could as well start another number.
@@ -14,9 +15,13 @@ type Extension { size: Size, is_unclear: Bool }
 // Some of the pieces may be blank.
 internal fn pieces_of(reader: Reader, field: [Char]) -> List<Piece> {
   from field
+  claim result.flat_map(piece => digits_of(piece.chars)) == digits_of(field)
 
   var pieces = List<Piece>(), start = 0, at = 0, is_unclear = false
   while at < field.size {
+    invariant 0 <= start <= at <= field.size
+    invariant pieces.flat_map(piece => digits_of(piece.chars)) == digits_of(field[..start])
+
     if cut_size(field, at) is some(size) {
       pieces.push(Piece { chars: field[start..at], is_unclear })
       at += size
@@ -38,6 +43,9 @@ internal fn pieces_of(reader: Reader, field: [Char]) -> List<Piece> {
 // The number of characters in the sign or the word that cuts here, if one does.
 fn cut_size(field: [Char], at: Size) -> Size? {
   require at < field.size
+  claim if result is some(size) {
+    0 < size <= field.size - at and digits_of(field[at..at + size]).size == 0
+  }
 
   c = field[at]
   if is_pause(c) or c == '|' or is_tab_or_line_break(c) { return 1 }
@@ -48,6 +56,8 @@ fn cut_size(field: [Char], at: Size) -> Size? {
 // Returns the extension that the text after a digit starts with, if any. The number itself isn't
 // looked at, so even a bad one's extension never passes for another number.
 fn extension_after(reader: Reader, chars: [Char]) -> Extension? {
+  claim if result is some(extension) { extension.size <= chars.size }
+
   tail = skip_start(chars, c => mark(c) is :spacer | :open | :close)
   if mark(try tail.first()) is not :other { return none }
 
@@ -79,6 +89,8 @@ fn up_to_cut(chars: [Char]) -> [Char] {
 
 // Whether the text is an extension and perhaps some labels, up to a cut or slash from `end` on.
 fn is_whole_extension(tail: [Char], end: Size, labels: Labels) -> Bool {
+  require end <= tail.size
+
   var stop = end
   while stop < tail.size and cut_size(tail, stop) is none and not is_slash(tail[stop]) {
     if mark(tail[stop]) is :digit { return false }

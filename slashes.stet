@@ -1,8 +1,10 @@
 // Works out which of a piece's slashes come between two numbers, and which are inside one.
 
 import ./entries { entry_of }
+import ./field_rules { has_slash }
 import ./labels { skip_start }
 import ./phone { Reader }
+import ./text_rules { digits_of }
 import ./written { digits_in, mark }
 
 // The ways to cut a piece at one or more slashes so that each part is read.
@@ -14,13 +16,19 @@ type Ways = zero | one(Size) | several
 // The ways aren't listed, since there can be exponentially many. They're counted from the end back.
 internal fn cuts_of(reader: Reader, piece: [Char]) -> Cuts {
   from piece
+  claim if result is :one_way(parts) { parts.flat_map(part => digits_of(part)) == digits_of(piece) }
+  claim result is :no_way or has_slash(piece)
 
   bounds = bounds_of(piece)
   last = bounds.size - 1
   var ways = List<Ways>.filled(bounds.size, :zero)
   ways[last] = :one(last)
   for start in reverse 0..last {
-    for end in start + 1..=farthest_end(reader, piece, bounds, start) {
+    invariant lead_forward(ways, last)
+
+    for end in start + 1..farthest_end(reader, piece, bounds, start) + 1 {
+      invariant lead_forward(ways, last)
+
       is_uncut = start == 0 and end == last
       if is_uncut or ways[end] is :zero { continue }
       if not is_read(reader, part_of(piece, bounds[start], bounds[end])) { continue }
@@ -31,6 +39,11 @@ internal fn cuts_of(reader: Reader, piece: [Char]) -> Cuts {
 
   var parts = List<[Char]>(), start = 0
   while start < last {
+    invariant 0 <= start <= last
+    invariant parts.flat_map(part => digits_of(part)) == digits_of(piece[..bounds[start]])
+    invariant start == 0 or last > 1
+    decreases last - start
+
     match ways[start] {
       :zero => return :no_way
       :several => return :several_ways
@@ -92,13 +105,25 @@ fn is_read(reader: Reader, part: [Char]) -> Bool { entry_of(reader, part).outcom
 
 // Returns where a part could start or end: the piece's two ends, and slashes between its digits.
 //
-// Three slashes between two digits are enough to try, however many there are. A part can't have a
-// word before a slash that's before its first digit, so they start at the last slash before any
-// word. If a cut works after the next two, it works at both of those, which is already unclear.
+// However many slashes are between two digits, three are enough to try: the one before the last
+// word or unfamiliar sign, and the next two. An earlier cut would leave that word behind a slash,
+// where it can't be a label. If a later cut works, so do those two, and the piece is unclear
+// anyway.
 fn bounds_of(piece: [Char]) -> List<Size> {
+  claim are_bounds(result, piece)
+  claim result.size == 2 or has_slash(piece)
+
   var bounds: List<Size> = [0], slashes = List<Size>()
   var follows_digit = false, follows_slash = false
   for at, c in piece {
+    invariant bounds.size > 0 and bounds[0] == 0 and bounds.is_sorted() and slashes.is_sorted()
+    invariant every bound in bounds {
+      bound <= at and every slash in slashes { bound <= slash }
+    }
+
+    invariant every slash in slashes { slash <= at }
+    invariant (bounds.size == 1 and slashes.is_empty()) or has_slash(piece)
+
     match mark(c) {
       :digit => {
         if follows_digit { bounds.extend(slashes.first_items(3)) }
@@ -120,8 +145,13 @@ fn bounds_of(piece: [Char]) -> List<Size> {
 // The last bound that's worth trying as the end of a part. An extension is one run of digits and
 // comes last, so digits that have a slash and more digits after them are all the main number's.
 fn farthest_end(reader: Reader, piece: [Char], bounds: [Size], start: Size) -> Size {
+  proved require are_bounds(bounds, piece) and start < bounds.size
+  claim start <= result < bounds.size
+
   var digit_count = 0
   for end in start..bounds.size - 1 {
+    invariant 0 <= digit_count <= bounds[end]
+
     more = piece[bounds[end]..bounds[end + 1]].count(c => mark(c) is :digit)
     if more > 0 and reader.is_too_many(digit_count) { return end }
     digit_count += more
@@ -132,8 +162,26 @@ fn farthest_end(reader: Reader, piece: [Char], bounds: [Size], start: Size) -> S
 
 // The text between two bounds, without the slashes that it was cut at.
 fn part_of(piece: [Char], start: Size, end: Size) -> [Char] {
+  require start <= end <= piece.size
+  claim result.size <= end - start and digits_of(result) == digits_of(piece[start..end])
+
   if start == 0 { return piece[..end] }
   skip_start(piece[start..end], c => is_slash(c) or c.is_space())
 }
 
 internal fn is_slash(c: Char) -> Bool { c is '/' | '\u{ff0f}' }
+
+// Whether the positions go in order from the piece's start to its end.
+spec fn are_bounds(bounds: [Size], piece: [Char]) -> Bool {
+  bounds.size >= 2
+    and bounds[0] == 0
+    and bounds[bounds.size - 1] == piece.size
+    and bounds.is_sorted()
+}
+
+// Whether each single way's first part ends after it starts, and there's no way without a slash.
+spec fn lead_forward(ways: [Ways], last: Int) -> Bool {
+  ways.size == last + 1 and every start in 0..last {
+    (if ways[start] is :one(end) { start < end <= last }) and (ways[start] is :zero or last > 1)
+  }
+}

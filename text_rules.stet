@@ -166,9 +166,17 @@ pub spec fn can_be_label(word: Str) -> Bool {
     and key != "ext"
     and key != "extn"
     and key != "extension"
+    and key != "#"
 }
 
 // Whether a character can be part of an opening `tel:`, with any spaces around its letters.
 pub spec fn is_in_scheme(c: Char) -> Bool {
   c is 't' | 'e' | 'l' | 'T' | 'E' | 'L' | ':' | ' ' | '\t' | '\n' | '\r' | '\u{c}'
+}
+
+pub proof fn spaces_have_no_digits(chars: [Char]) {
+  require every c in chars { c.is_space() }
+  claim digits_of(chars).size == 0
+
+  prove every c in chars { not is_digit(c) }
 }
