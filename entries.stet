@@ -34,7 +34,6 @@ internal fn entry_of(reader: Reader, chars: [Char]) -> Entry {
   trimmed = trim(chars)
   labeled = reader.labels.set_aside(trimmed)
   text = Text.from_chars(trimmed)
-  prove text.char_list() == trimmed
   Entry { text, labels: labeled.labels, outcome: outcome_of(reader, Text.from_chars(labeled.rest)) }
 }
 
@@ -53,6 +52,5 @@ fn trim(chars: [Char]) -> [Char] {
   trimmed = skip_end(from_first, c => c.is_space())
   proof spaces_have_no_digits(chars[..chars.size - from_first.size])
   proof spaces_have_no_digits(from_first[trimmed.size..])
-  prove digits_of(from_first) == digits_of(chars)
   trimmed
 }

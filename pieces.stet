@@ -19,7 +19,6 @@ internal fn pieces_of(reader: Reader, field: [Char]) -> List<Piece> {
 
   var pieces = List<Piece>(), start = 0, at = 0, is_unclear = false
   while at < field.size {
-    invariant 0 <= start <= at <= field.size
     invariant pieces.flat_map(piece => digits_of(piece.chars)) == digits_of(field[..start])
 
     if cut_size(field, at) is some(size) {

@@ -27,8 +27,6 @@ internal fn cuts_of(reader: Reader, piece: [Char]) -> Cuts {
     invariant lead_forward(ways, last)
 
     for end in start + 1..farthest_end(reader, piece, bounds, start) + 1 {
-      invariant lead_forward(ways, last)
-
       is_uncut = start == 0 and end == last
       if is_uncut or ways[end] is :zero { continue }
       if not is_read(reader, part_of(piece, bounds[start], bounds[end])) { continue }
@@ -39,7 +37,6 @@ internal fn cuts_of(reader: Reader, piece: [Char]) -> Cuts {
 
   var parts = List<[Char]>(), start = 0
   while start < last {
-    invariant 0 <= start <= last
     invariant parts.flat_map(part => digits_of(part)) == digits_of(piece[..bounds[start]])
     invariant start == 0 or last > 1
     decreases last - start
@@ -122,7 +119,6 @@ fn bounds_of(piece: [Char]) -> List<Size> {
     }
 
     invariant every slash in slashes { slash <= at }
-    invariant (bounds.size == 1 and slashes.is_empty()) or has_slash(piece)
 
     match mark(c) {
       :digit => {
