@@ -5,8 +5,11 @@
   area code? In Germany both 030 123456,12 / 030 654321 and 030/123456;030/654321 can be read either
   way. Here a dialing prefix settles it, and otherwise I'm told that it's unclear. The rule is under
   "Fields".
-- Should an extension stay with a number that's refused? Here it does, so that Telex 030 123456,654321
-  is one bad entry, and the extension never passes for a number of its own (rule 3).
+- Should an extension stay with a number that's refused? Here it does, so that
+  Telex 030 123456,654321 is one bad entry, and its extension doesn't pass for a number (rule 3).
+- Does rule 8 cover a field in which a slash may start a second number, with no plus sign? Here it
+  doesn't, since rules 4 and 12 ask that I'm told. So +49 30 1234/567890 is unclear in Germany,
+  where 567890 is a number too, and is one number in Britain. No home gives a different number.
 
 ## Rules that always hold
 1. However I dial a number, at home or from abroad, I get the same value or I'm asked to choose.
@@ -33,8 +36,8 @@
 - Digits that start with the home's exit prefix aren't a domestic call. Where the home has a domestic
   prefix, they may still be a national number that lacks it.
 - A domestic call reaches every region that shares the home's country code.
-- A space, a dash or a slash never ends the main number, as in 030 123456-78. The wave dashes 〜 and
-  〰 count as tildes and not as dashes, so they're refused.
+- In a single number, a space, a dash or a slash never ends the main number, as in 030 123456-78.
+  The wave dashes 〜 and 〰 count as tildes and not as dashes, so they're refused.
 - The line breaks are LF, CR, the vertical tab, the form feed, U+0085, U+2028 and U+2029. The first
   tab or line break among the main number's digits is blamed, whatever else is wrong with the text.
   So is the full stop of a spreadsheet's decimal.
@@ -56,19 +59,13 @@
 - If a plan has no lengths, or one below 1, those are blamed, and not leading digits that don't fit.
 
 ## Fields
-- A field is cut at each comma, semicolon, |, tab and line break, and at "or" between white space,
-  unless that's inside a number's extension, or the whole field is read as a single number.
 - An invisible mark isn't white space, so a piece with nothing else gives an entry that's too short.
-- A slash cuts where just one way to cut the piece gives numbers. If several do, it's unclear.
 - The full-width ／ is a slash. Slashes with only white space between them are in a row.
-- What follows a slash has no plus sign unless it's written there, so +49 30 1234/567890 is unclear
-  in Germany, where 567890 is a number too, and is one number in Britain.
 - Digits between a comma or semicolon and a slash, with no word such as ext, are an extension if a
   number starts after the slash and none starts with them. Otherwise, if just one side of the slash
   starts with a plus sign or one of the home's prefixes, the next number starts there. Otherwise the
   piece is unclear if a number starts on both sides, and is cut at the comma if not.
-- A label is one word of letters, with any accents or vowel signs, and isn't "or" or a word that
-  marks an extension. Labels at the start or the end of a piece are set aside.
+- A label's letters may have accents and vowel signs. Plans are checked before labels.
 - A label that touches a digit isn't a whole word, since the 2 of Tel2 would join the number.
 - A label's bracket needs no partner, as in (Tel. 020 7946 0958). A label may have both a full stop
   and a colon after it, with spaces or invisible marks among them.

@@ -98,8 +98,8 @@ Some text from an export would otherwise pass for another number. The examples a
 
 ## Reading a field
 `parse_field` cuts a field up, and reads each part as `parse` would.
-- **It cuts** at each comma, semicolon, `|`, tab and line break, and at `or` with white space on both
-  sides. A blank piece gives no entry. An extension stays with its number, as in
+- **It cuts** at each comma, semicolon, `|`, tab and line break, and at `or` with white space on
+  both sides. A blank piece gives no entry. An extension stays with its number, as in
   `020 7946 0958, ext. 12` and `020 7946 0958,,12`, even if the number is refused. A field that
   `parse` reads as a number, or as ambiguous, is one piece.
 - **Labels** are the words that you supply, and none is built in. Each is one word of letters in any
@@ -140,7 +140,8 @@ A digit too many can then pass, with no warning: `+7 843 123 45 678` loses its 8
 +74312345678.
 
 Only `.` is refused as a spreadsheet's decimal point. The full-width `．` is spacing, so
-`1711234567．0` gains a 0. A decimal comma starts an extension, so `1711234567,0` has the extension 0.
+`1711234567．0` gains a 0. A decimal comma starts an extension, so `1711234567,0` has the
+extension 0.
 
 ## What's proved
 These hold for any plans and any text. The claims are in phone.stet and written.stet, and their
