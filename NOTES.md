@@ -1,15 +1,10 @@
 # Notes
 
 ## Open questions
-- In a field, are digits between a comma or semicolon and a slash an extension, or the next number's
-  area code? In Germany both 030 123456,12 / 030 654321 and 030/123456;030/654321 can be read either
-  way. Here a dialing prefix settles it, and otherwise I'm told that it's unclear. The rule is under
-  "Fields".
-- Should an extension stay with a number that's refused? Here it does, so that
-  Telex 030 123456,654321 is one bad entry, and its extension doesn't pass for a number (rule 3).
-- Does rule 8 cover a field in which a slash may start a second number, with no plus sign? Here it
-  doesn't, since rules 4 and 12 ask that I'm told. So +49 30 1234/567890 is unclear in Germany,
-  where 567890 is a number too, and is one number in Britain. No home gives a different number.
+- Should a local reading ever win over another valid one, or lose to it? The ticket doesn't say, so
+  rule 4 decides, and I'm shown both. In Germany with the area code 30, 654321 is +4930654321 or
+  +49654321. In Italy with 06, even 06 123456 is ambiguous, since no prefix shows that it's in full.
+  A number that lost its plus sign stays a choice too, though that's only a loose spelling.
 
 ## Rules that always hold
 1. However I dial a number, at home or from abroad, I get the same value or I'm asked to choose.
@@ -27,10 +22,16 @@
 12. A field that's read as a single number gives just that number, unless its slashes leave it
     unclear, and then I'm told so.
 13. Numbers as the reader prints them, joined by a comma and a space, read back as the same list.
+14. A local number that I'm given equals the same number written in full.
+15. If I supply no area code, no number is read as local. If I supply one, it changes no answer and
+    no problem for text that has no local reading.
 
 ## Other rules
-- A domestic prefix may always be left off. Where lengths vary widely, a local number with no area
-  code can then pass for a national one.
+- A domestic prefix may always be left off. Where lengths vary widely, a local number can then pass
+  for a national one, unless I supply my area code.
+- Only the home's own plan judges an area code or a local reading, and not others with its country
+  code. An area code is checked after the plans and before the labels.
+- Digits that stop partway through a prefix don't start with it, so they may be local.
 - A number's country is its calling code and not its region, so a +1 800 number is the same in the
   US and in Canada.
 - Digits that start with the home's exit prefix aren't a domestic call. Where the home has a domestic
@@ -64,7 +65,10 @@
 - Digits between a comma or semicolon and a slash, with no word such as ext, are an extension if a
   number starts after the slash and none starts with them. Otherwise, if just one side of the slash
   starts with a plus sign or one of the home's prefixes, the next number starts there. Otherwise the
-  piece is unclear if a number starts on both sides, and is cut at the comma if not.
+  piece is unclear if a number starts on both sides, and is cut at the comma if not. A local number
+  counts as a number here.
+- A slash after a number with a plus sign may start a second number that has none, and rule 8
+  doesn't cover that. So +49 30 1234/567890 is unclear in Germany, and is one number in Britain.
 - A label's letters may have accents and vowel signs. Plans are checked before labels.
 - A label that touches a digit isn't a whole word, since the 2 of Tel2 would join the number.
 - A label's bracket needs no partner, as in (Tel. 020 7946 0958). A label may have both a full stop
