@@ -111,12 +111,13 @@ pub spec fn dials_at_home(written: Written, home: Plan, plan: Plan, national: [u
   digits = written.digits.bytes
   goes_abroad = home.exit_prefix.size > 0 and home.exit_prefix.bytes.is_prefix_of(digits)
   is_domestic = digits == home.domestic_prefix.bytes + national and not goes_abroad
-  (is_local(written, home, plan) and is_domestic) or lacks_prefix(written, home, plan, national)
+  (is_in_home_country(written, home, plan) and is_domestic)
+    or lacks_prefix(written, home, plan, national)
 }
 
 // Whether the digits are the national number alone, in a home that has a domestic prefix.
 pub spec fn lacks_prefix(written: Written, home: Plan, plan: Plan, national: [u8]) -> Bool {
-  is_local(written, home, plan)
+  is_in_home_country(written, home, plan)
     and home.domestic_prefix.size > 0
     and written.digits.bytes == national
 }
@@ -125,7 +126,7 @@ pub spec fn lacks_prefix(written: Written, home: Plan, plan: Plan, national: [u8
 pub spec fn lacks_plus(written: Written, home: Plan, plan: Plan, national: [u8]) -> Bool {
   coded = plan.country_code.bytes + national
   coded_with_prefix = plan.country_code.bytes + (plan.domestic_prefix.bytes + national)
-  is_local(written, home, plan)
+  is_in_home_country(written, home, plan)
     and (written.digits.bytes == coded or written.digits.bytes == coded_with_prefix)
 }
 
@@ -151,7 +152,7 @@ pub spec fn is_plainly_international(written: Written) -> Bool {
   written.has_plus and written.bracketed.is_empty()
 }
 
-pub spec fn is_local(written: Written, home: Plan, plan: Plan) -> Bool {
+pub spec fn is_in_home_country(written: Written, home: Plan, plan: Plan) -> Bool {
   not written.has_plus and plan.country_code == home.country_code
 }
 
