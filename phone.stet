@@ -15,9 +15,9 @@ import ./labels { Labels }
 import ./numbers
 import ./plans { check, is_digits, leading_digits_start_numbers }
 import ./rules {
-  are_choices, are_sound, can_mean, have_clear_codes, have_fault, is_allowed, is_candidate,
-  is_dialed, is_plainly_international, is_right_misfit, is_short, is_valid, lost_its_plus,
-  lost_its_prefix, owns,
+  are_choices, are_sound, can_be_area_code, can_mean, have_clear_codes, have_fault, is_allowed,
+  is_candidate, is_dialed, is_plainly_international, is_right_misfit, is_short, is_valid,
+  lost_its_plus, lost_its_prefix, owns,
 }
 import ./text_rules {
   can_be_label, digits_of, has_break_among_digits, is_plain, is_plus, is_whole_decimal,
@@ -32,22 +32,37 @@ pub type Entry = entries.Entry
 pub type Outcome = entries.Outcome
 
 // Reads the numbers that people write in one home region.
-pub type Reader { plans: List<Plan>, home: Plan, internal readonly labels: Labels }
+pub type Reader {
+  plans: List<Plan>,
+  home: Plan,
+  area_code: Text?,
+  internal readonly labels: Labels,
+}
   claim have_clear_codes(@plans)
 
 // `home` is the region of one of the plans. `labels` are the words that `parse_field` sets aside.
-pub fn Reader.new(plans: [Plan], home: Str, labels: [Text] = []) -> Reader fails PlanError {
-  // Sound plans and labels are always accepted, and a refusal names a fault that's really there.
+// `area_code` is written as it starts a national number, so London's is 20.
+pub fn Reader.new(plans: [Plan], home: Str, labels: [Text] = [], area_code: Str? = none) -> Reader
+    fails PlanError {
+  spec has_sound_home = any plan in plans {
+    plan.region == home and if area_code is some(code) { can_be_area_code(code.bytes, plan) }
+  }
+
+  // What's sound is always accepted, and a refusal names a fault that's really there.
   claim succeeds
-    == (are_sound(plans)
-      and plans.any(plan => plan.region == home)
-      and labels.all(label => can_be_label(label)))
-  claim if fails error and error is not :bad_label(_) { have_fault(plans, error) }
+    == (are_sound(plans) and has_sound_home and labels.all(label => can_be_label(label)))
+  claim if fails error and error is not :bad_label(_) | :bad_area_code(_) {
+    have_fault(plans, error)
+  }
+
   claim if fails :bad_label(label) { labels.has(label) and not can_be_label(label) }
+  claim if fails :bad_area_code(code) { area_code == code[..] and not has_sound_home }
   claim if fails :unknown_home(region) { region == home }
   claim if succeeds {
     result.plans == plans and plans.has(result.home) and result.home.region == home
   }
+
+  claim if succeeds { result.area_code == area_code }
 
   // Each entry of a plan's leading digits is a valid number, or the start of one.
   claim if succeeds {
@@ -61,7 +76,8 @@ pub fn Reader.new(plans: [Plan], home: Str, labels: [Text] = []) -> Reader fails
   check(plans)
   proof leading_digits_start_numbers(plans)
   home_plan = plans.first_where(plan => plan.region == home) else fail :unknown_home(home)
-  Reader { plans, home: home_plan, labels: Labels.new(labels) }
+  if area_code is some(code) and not home_plan.allows_area_code(code) { fail :bad_area_code(code) }
+  Reader { plans, home: home_plan, area_code, labels: Labels.new(labels) }
 }
 
 // Returns the one number that the text can mean, or fails and says why there isn't just one.

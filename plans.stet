@@ -24,7 +24,7 @@ pub data Plan {
 
 pub Plan is Json
 
-// Why plans or labels were refused. Each case names the regions or the label that are at fault.
+// Why a reader wasn't made. Each case names the regions, label or area code that's at fault.
 pub type PlanError =
   | bad_country_code(Text)
   | bad_exit_prefix(Text)
@@ -35,6 +35,7 @@ pub type PlanError =
   | overlapping_codes(Text, Text)
   | unknown_home(Text)
   | bad_label(Text)
+  | bad_area_code(Text)
 
 PlanError is Shown {
   fn text(self) -> Text {
@@ -51,6 +52,9 @@ PlanError is Shown {
       :unknown_home(region) => "there's no plan for the home region, {region}"
       :bad_label(label) => "the label '{label.char_list().map(printable).join("")}' has to be one "
         + "word of letters, and not 'or' or a word that marks an extension"
+      :bad_area_code(code) =>
+        "the area code '{code.char_list().map(printable).join("")}' has to be "
+          + "digits that start a longer national number in the home region, with no dialing prefix"
     }
   }
 }
@@ -83,6 +87,11 @@ internal fn Plan.allows_shorter(self, national: Str) -> Bool {
     leading => national.starts_with(leading)
       and @lengths.any(length => max(leading.size, 1) <= length < national.size)
   )
+}
+
+// Whether these are digits that some longer national number starts with.
+internal fn Plan.allows_area_code(self, code: Str) -> Bool {
+  not code.is_empty() and is_digits(code) and @allows_longer(code)
 }
 
 // The size of the longest leading digits that a national number starts with, if it has any.

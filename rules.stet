@@ -57,7 +57,7 @@ pub spec fn have_fault(plans: [Plan], error: PlanError) -> Bool {
       }
     }
     :unknown_home(region) => every plan in plans { plan.region != region }
-    :bad_label(_) => false
+    :bad_label(_) | :bad_area_code(_) => false
   }
 }
 
@@ -95,6 +95,11 @@ pub spec fn is_valid(national: [u8], plan: Plan) -> Bool {
   national.size > 0
     and plan.lengths.has(national.size)
     and any leading in plan.leading_digits { leading.bytes.is_prefix_of(national) }
+}
+
+// Whether it's one or more digits, and the plan allows a longer number that starts with them.
+pub spec fn can_be_area_code(code: [u8], plan: Plan) -> Bool {
+  code.size > 0 and are_digits(code) and is_short(code, plan)
 }
 
 pub spec fn is_allowed(plans: [Plan], number: Number) -> Bool {
