@@ -15,9 +15,9 @@ import ./labels { Labels }
 import ./numbers
 import ./plans { check, is_digits, leading_digits_start_numbers }
 import ./rules {
-  are_choices, are_sound, can_be_area_code, can_mean, have_clear_codes, have_fault, is_allowed,
-  is_candidate, is_dialed, is_plainly_international, is_right_misfit, is_short, is_valid,
-  lost_its_plus, lost_its_prefix, owns,
+  are_digits, are_sound, can_be_area_code, can_mean, have_clear_codes, have_fault, is_allowed,
+  is_candidate, is_dialed, is_plainly_international, is_real_choice, is_right_misfit, is_short,
+  is_valid, lost_its_area_code, lost_its_plus, lost_its_prefix, owns,
 }
 import ./text_rules {
   can_be_label, digits_of, has_break_among_digits, is_plain, is_plus, is_whole_decimal,
@@ -38,7 +38,7 @@ pub type Reader {
   area_code: Text?,
   internal readonly labels: Labels,
 }
-  claim have_clear_codes(@plans)
+  claim have_clear_codes(@plans) and @plans.has(@home)
 
 // `home` is the region of one of the plans. `labels` are the words that `parse_field` sets aside.
 // `area_code` is written as it starts a national number, so London's is 20.
@@ -85,8 +85,8 @@ pub fn Reader.parse(self, text: Str) -> Number fails Problem {
   claim terminates
   claim if scan(text) fails problem { fails reported and reported == problem }
 
-  // The number is valid, and only dialing instructions were taken off it.
-  claim if succeeds { can_mean(scan(text), @home, @plans, result) }
+  // The number is valid, and only dialing instructions were taken off it, or the area code put on.
+  claim if succeeds { @accepts(scan(text), result) }
 
   // A number that's dialed correctly is never refused, and never taken for another.
   claim every number: Number {
@@ -117,14 +117,16 @@ pub fn Reader.parse(self, text: Str) -> Number fails Problem {
   }
 
   claim if fails :ambiguous(choices) {
-    scan(text) returns written and are_choices(written, @home, @plans, choices)
+    scan(text) returns written
+      and is_real_choice(choices)
+      and every number in choices { @accepts(written, number) }
   }
 
-  // The answer, or the choices, are just the candidates. So +44 (0)20 and +44 020 are never
-  // refused, and a loose spelling never makes a correct one ambiguous.
+  // The answer, or the choices, are just the candidates and any local reading. So +44 (0)20 and
+  // +44 020 are never refused, and a loose spelling never makes a correct full one ambiguous.
   claim every number: Number {
     if scan(text) returns written {
-      is_candidate(written, @home, @plans, number)
+      (is_candidate(written, @home, @plans, number) or @is_local(written, number))
         == if succeeds {
           result == number
         } else {
@@ -138,7 +140,28 @@ pub fn Reader.parse(self, text: Str) -> Number fails Problem {
     is_right_misfit(written, @home, @plans, problem)
   }
 
-  dialing.resolve(scan(text), @plans, @home)
+  written = scan(text)
+  local = @local_reading(written) else return dialing.resolve(written, @plans, @home)
+
+  // Nothing in the text says whether its area code was left off, so neither reading wins.
+  in_full = dialing.resolve(written, @plans, @home) catch problem {
+    :ambiguous(choices) = problem else return local
+    fail :ambiguous(choices + [local])
+  }
+
+  fail :ambiguous([in_full, local])
+}
+
+// The number that's meant if the home's area code was left off, where that's possible.
+fn Reader.local_reading(self, written: Written) -> Number? {
+  claim every number: Number { (result == number) == @is_local(written, number) }
+
+  area_code = try @area_code
+  if written.has_plus or written.digits.is_empty() or @has_prefix(written.digits) { return none }
+
+  national = area_code + written.digits
+  if not @home.allows(national) { return none }
+  Number { country_code: @home.country_code, national, extension: written.extension }
 }
 
 // Reads a contact's whole phone field, and returns its entries in the order written. Each has a
@@ -184,9 +207,7 @@ pub fn Reader.regions(self, number: Number) -> List<Text> {
 internal fn Reader.is_too_many(self, digit_count: Size) -> Bool {
   claim every written: Written {
     every number: Number {
-      if result and written.digits.size >= digit_count {
-        not can_mean(written, @home, @plans, number)
-      }
+      if result and written.digits.size >= digit_count { not @accepts(written, number) }
     }
   }
 
@@ -201,6 +222,16 @@ internal fn Reader.is_too_many(self, digit_count: Size) -> Bool {
 internal fn Reader.has_prefix(self, digits: Str) -> Bool {
   @home.is_exit(digits)
     or (not @home.domestic_prefix.is_empty() and digits.starts_with(@home.domestic_prefix))
+}
+
+// Whether the number is the local reading of what's written.
+spec fn Reader.is_local(self, written: Written, number: Number) -> Bool {
+  lost_its_area_code(written, @home, @area_code, number)
+}
+
+// Whether the number is valid, and is written in full or as a local number.
+spec fn Reader.accepts(self, written: Written, number: Number) -> Bool {
+  can_mean(written, @home, @plans, number) or @is_local(written, number)
 }
 
 // Whether it's a problem, or a number that's valid by one of the plans.

@@ -197,6 +197,26 @@ pub spec fn lost_its_plus(written: Written, home: Plan, plans: [Plan], number: N
   }
 }
 
+// Whether a number is valid in the home region, and is written without the area code that was
+// supplied. A plus sign or a prefix says that nothing was left off.
+pub spec fn lost_its_area_code(
+  written: Written,
+  home: Plan,
+  area_code: Text?,
+  number: Number,
+) -> Bool {
+  code = area_code else return false
+  digits = written.digits.bytes
+  not written.has_plus
+    and digits.size > 0
+    and not (home.exit_prefix.size > 0 and home.exit_prefix.bytes.is_prefix_of(digits))
+    and not (home.domestic_prefix.size > 0 and home.domestic_prefix.bytes.is_prefix_of(digits))
+    and number.country_code == home.country_code
+    and number.national.bytes == code.bytes + digits
+    and number.extension == written.extension
+    and is_valid(number.national.bytes, home)
+}
+
 // Whether a number is valid, and is dialed from abroad with its domestic prefix in brackets.
 pub spec fn has_bracketed_prefix(
   written: Written,
@@ -244,10 +264,11 @@ pub spec fn is_candidate(written: Written, home: Plan, plans: [Plan], number: Nu
 
 // Whether there's a real choice to make, among numbers that the writer could have meant.
 pub spec fn are_choices(written: Written, home: Plan, plans: [Plan], choices: [Number]) -> Bool {
-  choices.size >= 2
-    and choices[0] != choices[1]
-    and has_no_repeats(choices)
-    and every number in choices { can_mean(written, home, plans, number) }
+  is_real_choice(choices) and every number in choices { can_mean(written, home, plans, number) }
+}
+
+pub spec fn is_real_choice(choices: [Number]) -> Bool {
+  choices.size >= 2 and choices[0] != choices[1] and has_no_repeats(choices)
 }
 
 pub spec fn has_no_repeats(numbers: [Number]) -> Bool {

@@ -1,13 +1,15 @@
 // Reads numbers that are written without the home's area code.
 
 import phone { Plan, Reader }
-import ../samples { britain, canada, niue, russia, united_states }
+import ../samples { belarus, britain, canada, germany, italy, niue, russia, united_states }
 
 const plans: List<Plan> = [
   Plan { ..united_states, leading_digits: ["2", "3", "4", "5", "6", "7", "8", "9"] },
   canada,
   britain,
   russia,
+  germany,
+  italy,
 ]
 
 fn reader_in(home: Str, area_code: Str?) -> Reader {
@@ -43,4 +45,90 @@ test "a refused area code's message is safe to print" {
     and error.text()
       == "the area code '20U+000D' has to be digits that start a longer national number in the "
         + "home region, with no dialing prefix"
+}
+
+// Reads a number, and prints it.
+fn read_in(home: Str, area_code: Str?, text: Str) -> Text {
+  reader_in(home, area_code).parse(text).text()
+}
+
+// The numbers that some text could be, or none if it isn't ambiguous.
+fn choices(reader: Reader, text: Str) -> List<Text> {
+  _ = reader.parse(text) catch :ambiguous(numbers) { return numbers.map(it => it.text()).sorted() }
+  []
+}
+
+test "a local number equals the same number written in full" {
+  expect read_in("US", "212", each("555-0123", "(212) 555-0123", "+1 212 555 0123"))
+    == "+12125550123"
+  expect read_in("US", "212", "555.0123 x45") == "+12125550123;ext=45"
+  expect read_in("US", "212", "tel:٥٥٥-٠١٢٣") == "+12125550123"
+  expect read_in("GB", "20", "7946 0958") == "+442079460958"
+  expect read_in("GB", "1632", "960123") == "+441632960123"
+}
+
+test "no number is local if no area code is supplied" {
+  expect read_in("US", none, "555-0123") fails :too_short
+  expect Reader.new(plans, "US").parse("555-0123") fails :too_short
+}
+
+test "a number from another area or country keeps its own code" {
+  expect read_in("US", "212", each("917-555-0199", "1 917 555 0199")) == "+19175550199"
+  expect read_in("US", "212", "011 44 20 7946 0958") == "+442079460958"
+}
+
+test "text with no local reading has the problem that it has with no area code" {
+  text = each("555-012", "555-01234", "155-0123", "011-4420", "+1 555 0123", "", "+442 0123")
+  expect read_in("US", "212", text) fails :too_short
+  expect read_in("GB", "1632", "7946 0958") fails :too_short
+  expect read_in("GB", "20", "5946 09") fails :wrong_leading_digits
+}
+
+test "an area code that's valid by itself isn't a local number" {
+  expect read_in("GB", "207946095", each("", "()", "x8")) fails :too_short
+  expect read_in("GB", "207946095", "8") == "+442079460958"
+}
+
+test "digits that stop partway through a prefix may be local" {
+  expect read_in("US", "21255501", "01") == "+12125550101"
+}
+
+test "only the home's own plan can allow a local reading" {
+  expect read_in("CA", "41", "6555 0123") == "+14165550123"
+  expect read_in("CA", "41", "5555 0123") fails :too_short
+}
+
+test "what's refused in a full number is refused in a local one" {
+  expect read_in("US", "212", "555\t0123") fails :unexpected('\t')
+  expect read_in("US", "212", each("555012.0", "5550123.0", "555.0000")) fails :unexpected('.')
+  expect read_in("US", "212", each("5550123,5550124", "555 01 (23)")) fails :unclear_extension
+}
+
+test "an extension doesn't make up for a local number's missing digits" {
+  expect read_in("US", "212", each("555-01 x23", "555,0123", "x5550123")) fails :too_short
+}
+
+test "digits that are valid both as they stand and as a local number are ambiguous" {
+  reader = reader_in("DE", "30")
+  expect choices(reader, "654321 x9") == ["+4930654321;ext=9", "+49654321;ext=9"]
+  expect reader.parse(each("030 654321", "+49 30 654321")).text() == "+4930654321"
+  expect reader.parse("4321").text() == "+49304321"
+  expect choices(reader_in("GB", "2"), "794609581") == ["+442794609581", "+44794609581"]
+}
+
+test "a local reading joins the choices of a number that's already ambiguous" {
+  expect choices(reader_in("DE", "30"), "49 89 123456")
+    == ["+49304989123456", "+494989123456", "+4989123456"]
+}
+
+test "a number that lost its plus sign and a local one are both shown" {
+  reader = Reader.new([Plan { ..belarus, lengths: [6, 11] }], "BY", area_code: "17")
+  expect choices(reader, "375 201234") == ["+37517375201234", "+375201234"]
+}
+
+test "where the home has no domestic prefix, a full number may be a local one too" {
+  reader = reader_in("IT", "06")
+  expect reader.parse(each("1234 5678", "+39 06 1234 5678", "06 1234 5678")).text()
+    == "+390612345678"
+  expect choices(reader, "06 123456") == ["+390606123456", "+3906123456"]
 }
