@@ -15,6 +15,11 @@ const germany = Plan {
 
 const labels: List<Text> = ["fax", "work"]
 
+// It's long enough to make a local number of the shortest digits here.
+const area_code = "3012"
+
+fn reader_with(code: Str?) -> Reader { Reader.new([germany], "DE", labels, area_code: code) }
+
 // The only ways that the fields here write their labels.
 const spellings: List<(Text, Text)> = [("Fax:", "fax"), ("(work)", "work")]
 
@@ -91,7 +96,7 @@ type Fillers = List<Filler> where it.size <= 3
 type Groups = List<(Digits, Fillers)> where it.size <= 6
 
 test "a piece is read as if every way to cut it at slashes were tried" (groups: Groups) {
-  reader = Reader.new([germany], "DE", labels)
+  reader = reader_with(each(none, area_code))
   between = each("", "/")
   piece = groups.map(((digits, fillers)) => digits.text + fillers.map(it => it.text).join(""))
   expect reader.parse_field(piece.join(between)) == model_of_piece(reader, piece.join(between))
@@ -99,7 +104,7 @@ test "a piece is read as if every way to cut it at slashes were tried" (groups: 
 
 // The reader tries only a few of the slashes between two digits.
 test "no slash that matters is passed over among many between two numbers" {
-  reader = Reader.new([germany], "DE", labels)
+  reader = reader_with(none)
   first = each("030123456", "030123456 x1")
   var gaps: List<Text> = ["/"]
   for _ in 0..4 {
@@ -168,7 +173,7 @@ type Separators = List<Separator> where it.size <= 3
 type Cells = List<(Separators, Digits)> where it.size <= 6
 
 test "a field is cut wherever parse wouldn't read an extension" (cells: Cells, last: Separators) {
-  reader = Reader.new([germany], "DE", labels)
+  reader = reader_with(each(none, area_code))
   texts = cells.map(((before, digits)) => before.map(it => it.text).join("") + digits.text)
   field = texts.join("") + last.map(it => it.text).join("")
   expect reader.parse_field(field) == model_of_field(reader, field)
@@ -179,7 +184,7 @@ type Token = digits(Digits) | filler(Filler) | separator(Separator) | other(Char
 fn digits_in(text: Str) -> List<u8> { text.bytes.filter(c => c.is_digit()) }
 
 test "any field keeps its digits, and a single number stays one entry" (tokens: List<Token>) {
-  reader = Reader.new([germany], "DE", labels)
+  reader = reader_with(each(none, area_code))
   field = tokens
     .map(token => match token {
       :digits(it) => "{it.text}"

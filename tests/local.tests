@@ -132,3 +132,56 @@ test "where the home has no domestic prefix, a full number may be a local one to
     == "+390612345678"
   expect choices(reader, "06 123456") == ["+390606123456", "+3906123456"]
 }
+
+// Each entry's labels, and then its number or problem.
+fn field_in(home: Str, area_code: Str?, field: Str) -> List<Text> {
+  entries = reader_in(home, area_code).parse_field(field)
+  entries.map(entry => (entry.labels + [entry.outcome.text()]).join(": "))
+}
+
+const too_short = "the number is too short"
+const unclear = "it's unclear where one number ends and the next begins"
+
+test "a field's local number never borrows its neighbor's area code" {
+  cut = each(" or ", ", ", " / ")
+  expect field_in("US", "212", "917-555-0199{cut}555-0123 (work)")
+    == ["+19175550199", "work: +12125550123"]
+  expect field_in("US", "212", "555-0123{cut}917-555-0199") == ["+12125550123", "+19175550199"]
+}
+
+test "a local number can be on either side of a slash, and have one inside it" {
+  expect field_in("US", "212", "555-0123 / Fax 555-0124") == ["+12125550123", "fax: +12125550124"]
+  expect field_in("US", "212", "555/0123/555/0124") == ["+12125550123", "+12125550124"]
+}
+
+test "a slash after an area code doesn't leave a local number" {
+  expect field_in("US", "212", "917/555-0199") == ["+19175550199"]
+  expect field_in("GB", "20", "020/7946 0958;020/7946 0959") == ["+442079460958", "+442079460959"]
+}
+
+test "a slash is unclear if it could be inside one number or before a local one" {
+  expect field_in("DE", "30", "030 123456/7890") == [unclear]
+  expect field_in("DE", none, "030 123456/7890") == ["+49301234567890"]
+
+  // The first number could be 555-012-3917.
+  expect field_in("US", "212", "555-0123 / 917/555-0199") == [unclear]
+}
+
+test "an extension in a field doesn't pass for a local number" {
+  expect field_in("GB", "1632", "960123{each(",", ",,", ", ext. ")}960124 | 960125")
+    == ["+441632960123;ext=960124", "+441632960125"]
+  expect field_in("GB", "1632", "9601,960124")
+    == ["no number in that country starts with those digits"]
+  expect field_in("US", "212", "555-0123 (work), x5550124") == ["work: +12125550123", too_short]
+}
+
+test "an extension stays with its number before a slash and a local number" {
+  expect field_in("US", "212", "555-0123,12 / 555-0124") == ["+12125550123;ext=12", "+12125550124"]
+  expect field_in("US", "212", "555-0123,555/0124") == ["+12125550123", "+12125550124"]
+}
+
+test "digits that could be an area code, or an extension before a local number, are unclear" {
+  field = "917/555-0123;917/555-0124"
+  expect field_in("US", "212", field) == [unclear]
+  expect field_in("US", none, field) == ["+19175550123", "+19175550124"]
+}
