@@ -293,3 +293,59 @@ test "a refusal says just whether digits are missing or left over" (home: Draw, 
     }
   }
 }
+
+// The valid numbers of one plan, without their country code.
+fn nationals_of(plan: Plan) -> List<Text> {
+  digit_strings(4).filter(
+    it => plan.lengths.has(it.size) and plan.leading_digits.any(leading => it.starts_with(leading))
+  )
+}
+
+// Each number in the area, by how it's written without its area code.
+fn local_spellings(home: Plan, area_code: Str) -> Map<Text, Number> {
+  prefixes = [home.exit_prefix, home.domestic_prefix].filter(it => it != "")
+  var spellings = Map<Text, Number>()
+  for national in nationals_of(home) {
+    local = national.strip_prefix(area_code) else continue
+    if local == "" or prefixes.any(prefix => local.starts_with(prefix)) { continue }
+    spellings[local] = Number { country_code: home.country_code, national }
+  }
+
+  spellings
+}
+
+fn is_area_code(code: Str, home: Plan) -> Bool {
+  code != "" and nationals_of(home).any(it => it.size > code.size and it.starts_with(code))
+}
+
+test "an area code is accepted just if a longer number starts with it" (home: Draw, other: Draw) {
+  plans = [other.plan("other"), home.plan("home")]
+  for code in digit_strings(4) {
+    if is_area_code(code, plans[1]) {
+      _ = Reader.new(plans, "home", area_code: code)
+    } else {
+      expect Reader.new(plans, "home", area_code: code) fails :bad_area_code(named)
+        and named == code
+    }
+  }
+}
+
+test "an area code adds each local spelling, and changes nothing else" (home: Draw, other: Draw) {
+  plans = [other.plan("other"), home.plan("home")]
+  model = model_of(plans, plans[1])
+  without = Reader.new(plans, "home")
+  for code in digit_strings(2).filter(it => is_area_code(it, plans[1])) {
+    reader = Reader.new(plans, "home", area_code: code)
+    locals = local_spellings(plans[1], code)
+    for digits in digit_strings(4) {
+      for text in [digits, "+{digits}"] {
+        if locals.get(text) is some(local) {
+          expect meanings(reader, text) == model.meanings(text).union(Set.of([local]))
+        } else {
+          expect meanings(reader, text) == model.meanings(text)
+          expect problem_with(reader, text) == problem_with(without, text)
+        }
+      }
+    }
+  }
+}
