@@ -15,9 +15,9 @@ import ./labels { Labels }
 import ./numbers
 import ./plans { check, is_digits, leading_digits_start_numbers }
 import ./rules {
-  are_digits, are_sound, can_be_area_code, can_mean, have_clear_codes, have_fault, is_allowed,
-  is_candidate, is_dialed, is_plainly_international, is_real_choice, is_right_misfit, is_short,
-  is_valid, lost_its_area_code, lost_its_plus, lost_its_prefix, owns,
+  are_digits, are_sound, can_be_area_code, can_mean, has_no_repeats, have_clear_codes, have_fault,
+  is_allowed, is_candidate, is_dialed, is_plainly_international, is_real_choice, is_right_misfit,
+  is_short, is_valid, lost_its_area_code, lost_its_plus, lost_its_prefix, owns,
 }
 import ./text_rules {
   can_be_label, digits_of, has_break_among_digits, is_plain, is_plus, is_whole_decimal,
@@ -39,6 +39,7 @@ pub type Reader {
   internal readonly labels: Labels,
 }
   claim have_clear_codes(@plans) and @plans.has(@home)
+  claim if @area_code is some(code) { can_be_area_code(code.bytes, @home) }
 
 // `home` is the region of one of the plans. `labels` are the words that `parse_field` sets aside.
 // `area_code` is written as it starts a national number, so London's is 20.
@@ -140,12 +141,21 @@ pub fn Reader.parse(self, text: Str) -> Number fails Problem {
     is_right_misfit(written, @home, @plans, problem)
   }
 
-  written = scan(text)
+  @resolve(scan(text))
+}
+
+// Adds any local reading to those that take the number to be written in full.
+fn Reader.resolve(self, written: Written) -> Number fails Problem {
   local = @local_reading(written) else return dialing.resolve(written, @plans, @home)
 
   // Nothing in the text says whether its area code was left off, so neither reading wins.
   in_full = dialing.resolve(written, @plans, @home) catch problem {
     :ambiguous(choices) = problem else return local
+
+    // The local reading is a new choice, since it alone has more digits than were written.
+    prove every number in choices { number.national.size <= written.digits.size }
+    prove not choices.has(local)
+    prove has_no_repeats(choices + [local])
     fail :ambiguous(choices + [local])
   }
 
@@ -256,6 +266,45 @@ pub proof fn plus_sign_ignores_home(a: Reader, b: Reader, text: Str) {
   require any c in text.char_list() { is_plus(c) }
   claim if a.parse(text) returns number { b.parse(text) == number }
   claim if a.parse(text) fails problem { b.parse(text) fails other and other == problem }
+}
+
+// A number that's given for local text is the one that a plus sign, the country code, the area code
+// and the same digits give, in any home.
+pub proof fn local_number_equals_full(a: Reader, local_text: Str, b: Reader, full_text: Str) {
+  require a.plans == b.plans
+  require scan(local_text) returns local
+    and scan(full_text) returns full
+    and a.area_code is some(area_code)
+    and (any number: Number { a.is_local(local, number) })
+    and is_plainly_international(full)
+    and full.digits.bytes == a.home.country_code.bytes + (area_code.bytes + local.digits.bytes)
+    and full.extension == local.extension
+
+  claim if a.parse(local_text) returns number { b.parse(full_text) == number }
+}
+
+// Text that has no local reading gives the same number, or the same problem, as with no area code.
+pub proof fn other_text_ignores_area_code(a: Reader, without: Reader, text: Str) {
+  require a.plans == without.plans, a.home == without.home, without.area_code is none
+  require if scan(text) returns written {
+    not any number: Number { a.is_local(written, number) }
+  }
+
+  claim if without.parse(text) returns number { a.parse(text) == number }
+  claim if without.parse(text) fails problem { a.parse(text) fails other and other == problem }
+}
+
+// Supplying an area code never turns a number into another one, or hides one of the choices.
+pub proof fn area_code_hides_no_number(a: Reader, without: Reader, text: Str) {
+  require a.plans == without.plans, a.home == without.home, without.area_code is none
+  claim if without.parse(text) returns number {
+    (a.parse(text) returns same and same == number)
+      or (a.parse(text) fails :ambiguous(choices) and choices.has(number))
+  }
+
+  claim if without.parse(text) fails :ambiguous(before) {
+    a.parse(text) fails :ambiguous(choices) and every number in before { choices.has(number) }
+  }
 }
 
 // From the text to the answer: a plus sign and then a valid number's digits, spaced in any way,
