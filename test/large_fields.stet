@@ -10,9 +10,18 @@ const count = 10_000
 const number = "+442079460958"
 
 fn main() {
-  reader = Reader.new(json.decode<List<Plan>>(plans_json), home: "GB", labels: ["fax"])
+  plans = json.decode<List<Plan>>(plans_json)
+  reader = Reader.new(plans, home: "GB", labels: ["fax"])
+  london = Reader.new(plans, home: "GB", labels: ["fax"], area_code: "20")
   for between in [" / ", "//", ",", "; ", "|", "\t", "\r\n", " or ", " / Fax: ", " (fax)/"] {
-    check(reader, between, List<Text>.filled(count, number))
+    numbers = List<Text>.filled(count, number)
+    check(reader, between, numbers)
+    check(london, between, numbers)
+    check_one(london, "7946 0958", between, numbers)
+
+    // The 0 after the slash looks like a prefix, so digits straight after a comma are an extension.
+    with_slashes: List<Text> = if between == "," { ["the extension is unclear"] } else { numbers }
+    check_one(london, "7946/0958", between, with_slashes)
   }
 
   var with_extensions = List<Text>.filled(count - 1, "{number};ext=12")
@@ -30,13 +39,17 @@ fn main() {
 
 fn check(reader: Reader, between: Str, expected: [Text]) {
   for written in ["020 7946 0958", "020/7946/0958"] {
-    start = Clock.monotonic()
-    entries = reader.parse_field(List<Text>.filled(count, written).join(between))
-    time = Clock.monotonic() - start
-    if entries.map(entry => entry.outcome.text()) != expected {
-      panic("wrong entries for {written} with '{between}'")
-    }
-
-    if time > 20s { panic("took {time} for {written} with '{between}'") }
+    check_one(reader, written, between, expected)
   }
+}
+
+fn check_one(reader: Reader, written: Str, between: Str, expected: [Text]) {
+  start = Clock.monotonic()
+  entries = reader.parse_field(List<Text>.filled(count, written).join(between))
+  time = Clock.monotonic() - start
+  if entries.map(entry => entry.outcome.text()) != expected {
+    panic("wrong entries for {written} with '{between}'")
+  }
+
+  if time > 20s { panic("took {time} for {written} with '{between}'") }
 }

@@ -185,3 +185,8 @@ test "digits that could be an area code, or an extension before a local number, 
   expect field_in("US", "212", field) == [unclear]
   expect field_in("US", none, field) == ["+19175550123", "+19175550124"]
 }
+
+test "what looks like a prefix after a slash keeps the digits before it as an extension" {
+  expect field_in("GB", "20", "7946/0958,7946/0959") == ["the extension is unclear"]
+  expect field_in("GB", "20", "7946/0958, 7946/0959") == ["+442079460958", "+442079460959"]
+}
