@@ -34,6 +34,10 @@ fn main() {
       :problem(problem) => Console.print("{entry.text}: {problem}")
     }
   }
+
+  // If you supply your area code, a local number can leave it off.
+  london = Reader.new([britain], home: "GB", area_code: "20")
+  Console.print("{london.parse("7946 0958")}")
 }
 ```
 ```
@@ -43,12 +47,13 @@ the number is too short
 +442079460958 [tel, work]
 +447700900123 [mobile]
 ask Sam: unexpected character 'a'
++442079460958
 ```
 demo/main.stet loads its plans from JSON, and finds the duplicates among a contact list's fields.
 
 | Call | What it does |
 |-|-|
-| `Reader.new(plans, home, labels = [])` | Checks the plans and the labels, and fails with a `PlanError` that names a bad one. |
+| `Reader.new(plans, home, labels = [], area_code = none)` | Checks the plans, the area code and the labels, and fails with a `PlanError` that names a bad one. |
 | `reader.parse(text)` | Returns a `Number { country_code, national, extension }`, which you can compare, print and use as a key. Otherwise it fails with a `Problem`. |
 | `reader.parse_field(text)` | Returns a field's entries in the order written. An `Entry` has its `text`, its `labels` and an `outcome`, which is `:number(number)` or `:problem(problem)`. |
 | `reader.regions(number)` | Lists the regions that a number belongs to. Where they share a country code, the longest leading digits win, and a tie lists them all. A number that you build has none unless its `national` is all ASCII digits. |
@@ -83,6 +88,20 @@ longer than all its lengths, since no number could start that way.
   opening `tel:`, apart from the cases in "What it refuses". Digits can be in any script.
 - **Extensions,** after `x`, `ext`, `extn`, `extension` or `#`, in either case, or directly after
   `,` or `;`.
+
+## Local numbers
+An area code is written as it starts a national number, so London's is `20` and not `020`. It's one
+or more ASCII digits, and the home's plan has to allow a longer number that starts with it, or else
+it's refused with `:bad_area_code`.
+- **A main number may be local** if it has at least one digit and no plus sign, and starts with
+  neither of the home's prefixes. Its local reading is your area code and then its digits, and
+  counts only if the home's plan allows it. Text with no local reading has the same answer, or the
+  same problem, as with no area code.
+- **If the digits can be read in full too,** even by a loose spelling, the text is ambiguous. In
+  Germany with the area code 30, `654321` is +4930654321 or +49654321.
+- **In a field,** a local number always gets your area code, and never its neighbor's. It counts as
+  a number where a slash is judged, so more pieces are `:unclear_boundary`. In the US with 212,
+  `917/555-0123;917/555-0124` is, since it could be the extension 917 and then a local number.
 
 ## What it refuses
 Some text from an export would otherwise pass for another number. The examples are in Germany.
@@ -124,6 +143,12 @@ A word between a number and its extension parts them, so `030 123456 (work),6543
 numbers. Digits between a comma and a slash start the next number if only that reading is valid, so
 `020 7946 0958,12 / 7946 0959` gives +441279460959 as its second.
 
+With an area code, **part of a number can pass for a local one,** with no warning. In the US with
+212, `917-555-0` gives +12129175550, and the field `917, 555-0199` gives +12125550199 as its second
+entry. A short local number straight after a comma is still an extension, as in `960123,960124`.
+Some good local numbers are refused: `555.0000` looks like a spreadsheet's decimal, and in the
+British field `7946/0958,7946/0959` the last 0959 looks like the start of another number.
+
 Labels follow Unicode's default rules for case, so the Turkish `İŞ` matches `İş` but not `iş`.
 
 A lost plus sign can still give another number, with no warning:
@@ -148,8 +173,9 @@ These hold for any plans and any text. The claims are in phone.stet and written.
 terms are in rules.stet, text_rules.stet and field_rules.stet.
 
 **Plans**
-- `Reader.new` accepts plans just when they're sound, one of them is the home's, and each label is
-  allowed. A refusal names a fault that they really have, or a label that really isn't allowed.
+- `Reader.new` accepts plans just when they're sound, one of them is the home's, and each label and
+  any area code is allowed. A refusal names a fault that they really have, or a label or an area
+  code that really isn't allowed.
 - In plans that are accepted, each entry of leading digits is a valid number or the start of one.
 
 **The text**
@@ -167,14 +193,16 @@ terms are in rules.stet, text_rules.stet and field_rules.stet.
 
 **The number,** for text that gets that far
 - A number that's returned is valid by one of the plans. Only a country code and the plans' prefixes
-  were taken off its front, so a zero goes only if it's in one of those.
+  were taken off its front, so a zero goes only if it's in one of those. Or else it's the local
+  reading, which is your area code and then all the digits.
 - A correct spelling of a valid number gives that number, or is reported as ambiguous with that
   number among the choices. So two correct spellings never give different values, even in different
   homes.
 - If the digits are one valid number with the home's country code and no plus sign, and another that
   lacks the home's domestic prefix, the text is ambiguous, with both among the choices.
 - The answer, or the list of choices, has just the numbers that "What it reads" gives for correct
-  spellings, loose ones and `(0)`. An ambiguous number has at least two choices, each listed once.
+  spellings, loose ones and `(0)`, and the local reading if there is one. An ambiguous number has at
+  least two choices, each listed once.
 - With a plus sign and no brackets, a correct spelling always gives that number.
 - Any other refusal is `:too_short` if the digits stop before a valid spelling ends, or before any
   national number starts. It's `:too_long` if they go on after one, and `:wrong_length` if they do
@@ -187,6 +215,12 @@ terms are in rules.stet, text_rules.stet and field_rules.stet.
 - A plus sign and then a valid number's digits, with any spacing, always give that number, unless
   a tab or a line break is between two digits, or they're written as a spreadsheet's decimal.
 - `regions` lists just the plans that allow the number with the longest leading digits, in order.
+
+**An area code,** for a single number
+- A number that's given for text with a local reading is the one that any home gives for a plus
+  sign and then the country code, the area code and the same digits, with no brackets.
+- Text with no local reading gives the same number, choices or problem as with no area code.
+- A number or a choice that's given with no area code is still the answer, or a choice, with one.
 
 **A field**
 - Nothing panics, and `parse_field` always ends.
@@ -211,9 +245,10 @@ These are only tested: printing, that a printed number reads back, `tel:` in cap
 around it, the choice between `:unexpected` and `:unclear_extension` and which character is blamed
 (except as above), and reading plans from JSON. No rule is left to a check at run time.
 tests/model.tests also compares the answers and the refusals with a model that writes out every
-spelling of every number, in small generated plans.
+spelling of every number, local ones included, in small generated plans.
 
 For a field, these are only tested: where it's cut, which slashes cut and when they're unclear, how
-labels are found, that an entry's number is the one in its text, and that printed numbers joined by
-a comma and a space read back. tests/field_model.tests compares fields with a model that tries every
-way to cut them. Digits between a comma and a slash are tested only by examples.
+labels are found, that an entry's number is the one in its text, that a local number gets your area
+code, and that printed numbers joined by a comma and a space read back. tests/field_model.tests
+compares fields with a model that tries every way to cut them, with an area code and without. Digits
+between a comma and a slash are tested only by examples.

@@ -190,3 +190,8 @@ test "what looks like a prefix after a slash keeps the digits before it as an ex
   expect field_in("GB", "20", "7946/0958,7946/0959") == ["the extension is unclear"]
   expect field_in("GB", "20", "7946/0958, 7946/0959") == ["+442079460958", "+442079460959"]
 }
+
+test "part of a number can pass for a local one" {
+  expect read_in("US", "212", "917-555-0") == "+12129175550"
+  expect field_in("US", "212", "917, 555-0199") == [too_short, "+12125550199"]
+}
