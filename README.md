@@ -169,32 +169,35 @@ Only `.` is refused as a spreadsheet's decimal point. The full-width `．` is sp
 extension 0.
 
 ## What's proved
-These hold for any plans and any text. The claims are in phone.stet and written.stet, and their
-terms are in rules.stet, text_rules.stet and field_rules.stet.
+These hold for any plans and any text. **The rules for reading a number are proved for `parse`, and
+not for `parse_field`,** which has just those under "A field". The claims are in phone.stet and
+written.stet, and their terms are in rules.stet, text_rules.stet and field_rules.stet.
 
 **Plans**
-- `Reader.new` accepts plans just when they're sound, one of them is the home's, and each label and
-  any area code is allowed. A refusal names a fault that they really have, or a label or an area
-  code that really isn't allowed.
+- `Reader.new` succeeds just when the plans have none of the faults that `PlanError` lists, one of
+  them is the home's, and your labels and any area code are allowed. A refusal names a fault that's
+  really there.
 - In plans that are accepted, each entry of leading digits is a valid number or the start of one.
 
 **The text**
 - Nothing panics, and `parse` always ends.
-- Only an opening `tel:` is set aside. The rest gets past `:unexpected` and `:unclear_extension`
-  just when it's digits and punctuation, and then perhaps a known label and one run of digits. No
-  plus sign may follow a digit, and a bracket that opens between the main number's digits has to
-  close before the last of them. Text that "What it refuses" describes never gets past them.
+- Text has to be digits and punctuation, perhaps with `tel:` before them and an extension after.
+  An extension is a marker, such as `ext` or a comma, and then one run of digits. Any other text is
+  refused as `:unexpected` or `:unclear_extension`.
+- So is text with a plus sign after a digit, text with a bracket that opens among the main number's
+  digits and is still open at the last of them, and text that "What it refuses" describes. Nothing
+  else gets those two problems.
 - The main number's digits are all on one side of each tab or line break. One that's between two of
   them is reported as `:unexpected`, and so is the full stop of a spreadsheet's decimal.
 - Every digit goes to the main number or to the extension, once and in order. Only digits, plus
-  signs, brackets and spacing can come before a digit of the main number, so a label in any script
+  signs, brackets and spacing can come before a digit of the main number, so a word in any script
   ends it. Spacing means spaces, tabs, line breaks, dots, slashes, dashes and invisible marks.
-- The plus sign and the innermost pairs of brackets that are found are just those of the text.
+- A plus sign, or an innermost pair of brackets in the main number, is never missed or made up.
 
-**The number,** for text that gets that far
+**The number,** for text that those rules don't refuse
 - A number that's returned is valid by one of the plans. Only a country code and the plans' prefixes
-  were taken off its front, so a zero goes only if it's in one of those. Or else it's the local
-  reading, which is your area code and then all the digits.
+  are ever taken off its front, so a zero goes only if it's in one of those. Only your area code is
+  ever put on, and then every digit is kept.
 - A correct spelling of a valid number gives that number, or is reported as ambiguous with that
   number among the choices. So two correct spellings never give different values, even in different
   homes.
@@ -208,6 +211,7 @@ terms are in rules.stet, text_rules.stet and field_rules.stet.
   national number starts. It's `:too_long` if they go on after one, and `:wrong_length` if they do
   both. Otherwise it's `:unknown_country` for a call abroad that matches no code, or else
   `:wrong_leading_digits`. Digits that start like the exit prefix are judged only as a call abroad.
+  Your area code plays no part, so a local number with a digit too many may be `:too_short`.
 
 **From the text to the answer**
 - With the same plans, text with a plus sign gives the same number, choices or problem in every
@@ -216,9 +220,9 @@ terms are in rules.stet, text_rules.stet and field_rules.stet.
   a tab or a line break is between two digits, or they're written as a spreadsheet's decimal.
 - `regions` lists just the plans that allow the number with the longest leading digits, in order.
 
-**An area code,** for a single number
-- A number that's given for text with a local reading is the one that any home gives for a plus
-  sign and then the country code, the area code and the same digits, with no brackets.
+**An area code**
+- A local number that you're given equals the same number written in full, with a plus sign and no
+  brackets, and read in any home with the same plans.
 - Text with no local reading gives the same number, choices or problem as with no area code.
 - A number or a choice that's given with no area code is still the answer, or a choice, with one.
 
@@ -231,10 +235,15 @@ terms are in rules.stet, text_rules.stet and field_rules.stet.
 
 ## Where the proofs stop
 - They don't say that your plans match the real ones, or what the writer meant. An extension with
-  no label is read as part of the main number, unless it's inside a bracket at the end. So
+  no marker is read as part of the main number, unless it's inside a bracket at the end. So
   `030 123456 12`, `030 123456 12)` and `030 123456 (1) 2` all give +493012345612. A decimal
-  with other spacing in it still gains a digit, as `171 1234567.0` does, and a second number of up
-  to six digits still passes for an extension.
+  with other spacing in it still gains a digit, as `171 1234567.0` does.
+- A second number can pass for an extension, with no warning. After one comma or semicolon, that's
+  one of up to six digits. After two, as an empty cell leaves, it's one of any length, so in Britain
+  `02079460958,,07700900123` gives +442079460958;ext=07700900123.
+- In a field, an extension's digits can join the next number, even if both readings are valid. In
+  the US with 212, `555-0123,1234 / 555-0124` gives +12345550124 as its second number, since the 1
+  is taken for a prefix.
 - Unicode's tables say which characters are digits, spaces, dashes and invisible. That no visible
   letter counts as spacing, apart from `ー`, is tested for every character, and isn't proved. So is
   the list of tabs and line breaks.
@@ -248,7 +257,8 @@ tests/model.tests also compares the answers and the refusals with a model that w
 spelling of every number, local ones included, in small generated plans.
 
 For a field, these are only tested: where it's cut, which slashes cut and when they're unclear, how
-labels are found, that an entry's number is the one in its text, that a local number gets your area
-code, and that printed numbers joined by a comma and a space read back. tests/field_model.tests
-compares fields with a model that tries every way to cut them, with an area code and without. Digits
-between a comma and a slash are tested only by examples.
+labels are found, that an entry's number, choices or problem fit its text, that an extension stays
+with its number, that a local number gets your area code, and that printed numbers joined by a comma
+and a space read back. tests/field_model.tests compares fields with a model that tries every way to
+cut them, with an area code and without. Digits between a comma and a slash are tested only by
+examples.
