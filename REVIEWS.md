@@ -50,3 +50,66 @@ The examples are fields. US 212 means the home US with the area code 212.
 7. **Some good text is refused,** though never silently. In Germany with 30, even the mobile
    `171 1234567` is ambiguous, which bears on the open question in NOTES.md. The full-width `：` after
    a label and `，` between numbers are unexpected, though full-width digits and brackets are read.
+
+## 2027-01-07, at 0576eec
+**I found two bugs,** and neither gives a wrong number. I looked where the review above didn't.
+
+### What I tried
+I added the package to another project with `stet add`, and called it from there.
+- Each kind of message that names the caller's own text, with control characters in that text.
+- Detailed plans: up to 170,000 leading digits in one, and 5,200 plans with one country code.
+- 400,000 fields of random numbers, signs and words, in seven homes, with an area code and without.
+  I compared each with itself in full-width digits, with CR LF, with the plans reversed and between
+  other numbers, and read each entry again alone and as printed. Only gap 4 below changed a number,
+  apart from short numbers straight after a semicolon, which README.md gives as a limit.
+- 140,000 fields with digits between a comma and a slash, against a model of the rule in NOTES.md,
+  which the tests cover only by examples. They all agreed.
+- 14,600 letters in a label, in each case and with their accents decomposed. Only the Turkish `ı`
+  didn't match its capital, as README.md warns.
+- About 70 texts by hand: `tel:` links, rows of cells, dial strings and brackets across a cut.
+
+### Bugs, worst first
+1. **`regions` takes minutes for a contact list, if a plan is detailed.**
+   - **Input:** one plan, US (code 1, exit prefix 011, domestic prefix 1, length 10), whose leading
+     digits are every fifth number from 200000 to 999995. That's 160,000, which stands in for a list
+     of North America's exchanges. Parse 30,000 valid numbers, and call `regions` once on each.
+   - **Right:** seconds. README.md asks for leading digits that are as exact as can be, and sets no
+     limit on them. Parsing the same numbers by the same plan takes 14 s.
+   - **Seen:** the right regions, after **162 s**. For +12000000123, which has the plan's first
+     entry, 1,000 calls of `parse` take 0.5 ms, and 1,000 of `regions` take 5.6 s.
+2. **A message that names a region passes its control characters through.**
+   - **Input:** `Reader.new([britain], home: "GB\r")`, as from a settings file with CR LF. Print the
+     failure.
+   - **Right:** `there's no plan for the home region, GBU+000D`. NOTES.md says that a message gives
+     a control character by its code, so it's safe to print, and those for a label and an area code
+     do.
+   - **Seen:** the message ends in a raw CR, so on a terminal it says that there's no plan for GB,
+     when there is one. With the home `"GB\u{1b}[2J"`, it holds the sequence that clears the screen.
+     A plan's own region comes out raw too, as I saw with `:bad_lengths` and `:repeated_region`.
+
+### For the owner to decide, worst first
+These follow the rules as written, and are in addition to the seven above. The examples are fields.
+
+1. **A marker with nothing after it takes the next cell or line as its extension,** with no warning.
+   In the US, `2125550123,x,9175550199`, where x ticks a column, gives just
+   +12125550123;ext=9175550199. So do `212-555-0123 ext: <lf>9175550199` and
+   `212-555-0123<lf>#9175550199`.
+2. **Part of a dial string becomes a number,** with no warning.
+   - In US 212, `212-555-0123,,1234567#,,7654321` gives its passcode as +12127654321.
+   - In Germany, `030 123456,,123456#/7` gives a plain +4930123456 and then +49123456;ext=7. The `#`
+     shows that 123456 is a PIN, as in gap 4 above, but here no entry has a problem.
+3. **A country code or an area code that's cut off leaves a good-looking wrong number,** though the
+   entry beside it does have a problem. In the US, the cells `+44<tab>2079460958` give +12079460958
+   second. In US 212, the link `tel:555-0199;phone-context=+1-917` gives +12125550199 first.
+4. **A plus sign before a tab or a line break counts only if the field has nothing else.** In Italy,
+   `+<lf>393/1234567` gives +3931234567. Between other numbers, it gives an entry that's too short
+   and then +393931234567.
+5. **A number loses its extension, and still looks good,** in more ways than gap 4 above. In the US,
+   `212-555-0123, ext. 12 (days)` and `212-555-0123 | ext. 12` each give a plain +12125550123, and
+   then a problem.
+6. **`parse` refuses `tel:` beside an invisible mark or a no-break space,** though both are spacing
+   elsewhere. I saw it with a byte-order mark or U+202A before `tel:+442079460958`, and with the
+   French spelling `Tel<no-break space>: 020 7946 0958`.
+7. **Detailed plans slow a field past the few seconds that its ticket allowed.** 10,000 numbers with
+   slashes between them took 16 s with 170,000 leading digits, and 19 s with a plan for each of
+   5,200 German area codes. With those area codes in one plan, they took 2.5 s.
