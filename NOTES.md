@@ -1,10 +1,7 @@
 # Notes
 
 ## Open questions
-- Should a local reading ever win over another valid one, or lose to it? The ticket doesn't say, so
-  rule 4 decides, and I'm shown both. In Germany with the area code 30, 654321 is +4930654321 or
-  +49654321. In Italy with 06, even 06 123456 is ambiguous, since no prefix shows that it's in full.
-  A number that lost its plus sign stays a choice too, though that's only a loose spelling.
+None.
 
 ## Rules that always hold
 1. However I dial a number, at home or from abroad, I get the same value or I'm asked to choose.
@@ -31,6 +28,8 @@
   for a national one, unless I supply my area code.
 - Only the home's own plan judges an area code or a local reading, and not others with its country
   code. An area code is checked after the plans and before the labels.
+- A local reading neither wins over another valid one nor loses to it. So in Italy with the area
+  code 06, even 06 123456 is ambiguous, since no prefix shows that it's in full.
 - Digits that stop partway through a prefix don't start with it, so they may be local.
 - A number's country is its calling code and not its region, so a +1 800 number is the same in the
   US and in Canada.
