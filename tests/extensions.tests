@@ -1,0 +1,51 @@
+// In a field, an extension mustn't pass for a number, nor a number for an extension.
+
+import phone { Plan, Reader }
+import ../samples { britain, germany, united_states }
+
+const plans: List<Plan> = [
+  Plan { ..united_states, leading_digits: ["2", "3", "4", "5", "6", "7", "8", "9"] },
+  britain,
+  germany,
+]
+
+table Home | region: Str | area_code: Str? {
+  us       | "US"        | none
+  new_york | "US"        | "212"
+  gb       | "GB"        | none
+  london   | "GB"        | "20"
+  de       | "DE"        | none
+  berlin   | "DE"        | "30"
+}
+
+fn reader_in(home: Home) -> Reader {
+  Reader.new(plans, home.region, labels: ["work", "fax"], area_code: home.area_code)
+}
+
+// Each entry's number or problem.
+fn field_in(home: Home, field: Str) -> List<Text> {
+  reader_in(home).parse_field(field).map(entry => entry.outcome.text())
+}
+
+const unclear_boundary = "it's unclear where one number ends and the next begins"
+
+test "an extension that starts like a prefix doesn't join the number after a slash" {
+  expect field_in(:new_york, "555-0123,1234 / 555-0124") == [unclear_boundary]
+  expect field_in(:de, each("030 123456,01 / 171 1234567", "030/123456;030/654321"))
+    == [unclear_boundary]
+}
+
+test "nor does it if that number's own extension is in the next cell" {
+  expect field_in(:new_york, "555-0123,{each("1234", "234")} / 555-0124 ext:\t12")
+    == [unclear_boundary]
+}
+
+test "digits between a comma and a slash are read where it's clear what they are" {
+  expect field_in(:new_york, "555-0123,2345 / 555-0124")
+    == ["+12125550123;ext=2345", "+12125550124"]
+  expect field_in(:de, "030 123456,12 / 030 654321") == ["+4930123456;ext=12", "+4930654321"]
+  expect field_in(:de, "030/123456; 030/654321") == ["+4930123456", "+4930654321"]
+  expect field_in(:gb, "020/7946 0958,020/7946 0959") == ["+442079460958", "+442079460959"]
+  expect field_in(:us, "2125550123,9175550199/2125550124")
+    == ["+12125550123", "+19175550199", "+12125550124"]
+}
