@@ -85,6 +85,13 @@ table role(
   _     | _    | _     | _     => :next_number
 }
 
+// Digits that may be an extension never go in front of what's a number without them.
+claim every starts: Bool {
+  every before: Bool {
+    every after: Bool { role(starts, true, before, after) is not :next_number }
+  }
+}
+
 // Whether a first part that goes beyond the position `past` is read.
 fn starts_with_number(reader: Reader, chars: [Char], past: Int) -> Bool {
   bounds = bounds_of(chars)

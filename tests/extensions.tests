@@ -49,3 +49,33 @@ test "digits between a comma and a slash are read where it's clear what they are
   expect field_in(:us, "2125550123,9175550199/2125550124")
     == ["+12125550123", "+19175550199", "+12125550124"]
 }
+
+// Ways to write one number in a home, with its prefix and without.
+fn spellings_in(home: Home) -> List<Text> {
+  match home {
+    :us => ["212-555-0124", "1 212 555 0124", "+1 212 555 0124"]
+    :new_york => ["555-0124", "212-555-0124", "1 212 555 0124"]
+    :gb => ["20 7946 0959", "020 7946 0959", "0044 20 7946 0959"]
+    :london => ["7946 0959", "20 7946 0959", "020 7946 0959"]
+    :de => ["171 1234567", "030 654321", "+49 30 654321"]
+    :berlin => ["4321", "030 654321", "+49 30 654321"]
+  }
+}
+
+// Such digits often start like a prefix or an area code.
+type Digit = Int where 0 <= it <= 4
+type ShortRun = List<Digit> where 1 <= it.size <= 6
+
+fn text_of(digits: [Digit]) -> Text { digits.map(digit => "{digit}").join("") }
+
+test "an extension and a number after a slash are read as written, or are unclear" (run: ShortRun) {
+  home = each(Home.all)
+  first = "+44 20 7946 0958{each(",", ";", ",,")}{text_of(run)}"
+  for number in spellings_in(home) {
+    for tail in ["", " (work)", ",5", " x5", ", ext. 5", " ext:\n5", " x,5", " #\t5 (work)"] {
+      entries = field_in(home, "{first} / {number}{tail}")
+      expect entries == field_in(home, first) + field_in(home, "{number}{tail}")
+        or entries == [unclear_boundary]
+    }
+  }
+}
