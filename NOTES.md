@@ -62,10 +62,12 @@ None.
 - An invisible mark isn't white space, so a piece with nothing else gives an entry that's too short.
 - The full-width ／ is a slash. Slashes with only white space between them are in a row.
 - Digits between a comma or semicolon and a slash, with no word such as ext, are an extension if a
-  number starts after the slash and none starts with them. Otherwise, if just one side of the slash
-  starts with a plus sign or one of the home's prefixes, the next number starts there. Otherwise the
-  piece is unclear if a number starts on both sides, and is cut at the comma if not. A local number
-  counts as a number here.
+  number starts after the slash and none starts with them. They're one too if what follows the slash
+  starts with a plus sign or one of the home's prefixes, and they don't. Otherwise the piece is
+  unclear if a number starts on both sides, and is cut at the comma if not. A local number counts as
+  a number here, and so does one whose own extension is in the next cell.
+- That rule is only for digits that could be an extension. So 030/123456; 030/654321, with its
+  space, is two numbers, and 2125550123,9175550199/2125550124 is three.
 - A slash after a number with a plus sign may start a second number that has none, and rule 8
   doesn't cover that. So +49 30 1234/567890 is unclear in Germany, and is one number in Britain.
 - A label's letters may have accents and vowel signs. Plans are checked before labels.

@@ -131,8 +131,11 @@ Some text from an export would otherwise pass for another number. The examples a
   `:unclear_boundary`, as `030 1234 / 030 5678` is in Germany. If there's none, it's one entry with
   the problem that it has uncut, so one bad number does spoil those that slashes join it to.
 - **Digits between a comma or semicolon and a slash** may be an extension, as in
-  `030 123456,12 / 030 654321`, or an area code, as in `030/123456;030/654321`. The plans and the
-  dialing prefixes settle it, by a rule in NOTES.md, or else it's `:unclear_boundary`.
+  `030 123456,12 / 030 654321`, or an area code, as in the British
+  `020/7946 0958,020/7946 0959`. They never start the next number if one also starts after the
+  slash. The plans and the dialing prefixes settle it, by a rule in NOTES.md, or else the piece is
+  `:unclear_boundary`, as `030/123456;030/654321` is in Germany, and `555-0123,1234 / 555-0124` is
+  in the US with 212.
 
 ## What it can't tell
 **Spaces alone never cut a field.** In Britain, `020 7946 0958 020 7946 0959` is too long. Where
@@ -241,9 +244,6 @@ written.stet, and their terms are in rules.stet, text_rules.stet and field_rules
 - A second number can pass for an extension, with no warning. After one comma or semicolon, that's
   one of up to six digits. After two, as an empty cell leaves, it's one of any length, so in Britain
   `02079460958,,07700900123` gives +442079460958;ext=07700900123.
-- In a field, an extension's digits can join the next number, even if both readings are valid. In
-  the US with 212, `555-0123,1234 / 555-0124` gives +12345550124 as its second number, since the 1
-  is taken for a prefix.
 - Unicode's tables say which characters are digits, spaces, dashes and invisible. That no visible
   letter counts as spacing, apart from `ー`, is tested for every character, and isn't proved. So is
   the list of tabs and line breaks.
@@ -260,5 +260,5 @@ For a field, these are only tested: where it's cut, which slashes cut and when t
 labels are found, that an entry's number, choices or problem fit its text, that an extension stays
 with its number, that a local number gets your area code, and that printed numbers joined by a comma
 and a space read back. tests/field_model.tests compares fields with a model that tries every way to
-cut them, with an area code and without. Digits between a comma and a slash are tested only by
-examples.
+cut them, with an area code and without. tests/extensions.tests draws extensions, and puts each
+between a comma and a slash, with a number after it.

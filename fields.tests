@@ -237,8 +237,9 @@ test "an area code between a comma and a slash isn't taken for an extension" {
   expect read_in("GB", "020/7946 0958{pause}{each("020", "20")}/7946 0959")
     == ["+442079460958", "+442079460959"]
   expect read_in("US", "212/555-0123{pause}212/555-0124") == ["+12125550123", "+12125550124"]
-  expect read_in("DE", "030/123456{pause}{each("030/", "030 / ", "0049/30/")}654321")
-    == ["+4930123456", "+4930654321"]
+
+  // Here a number starts after the slash too.
+  expect read_in("DE", "030/123456{pause}{each("030/", "030 / ", "0049/30/")}654321") == [unclear]
 }
 
 test "an extension between a comma and a slash doesn't join the next number" {

@@ -12,6 +12,9 @@ internal data Piece { chars: [Char], is_unclear: Bool }
 // `size` counts from the number's last digit to the extension's last digit or #.
 type Extension { size: Size, is_unclear: Bool }
 
+// Where an extension is in the text after a digit. Its word is a marker such as ext or #.
+type Spelling { digits_start: Size, size: Size, has_word: Bool }
+
 // Some of the pieces may be blank.
 internal fn pieces_of(reader: Reader, field: [Char]) -> List<Piece> {
   from field
@@ -57,6 +60,20 @@ fn cut_size(field: [Char], at: Size) -> Size? {
 fn extension_after(reader: Reader, chars: [Char]) -> Extension? {
   claim if result is some(extension) { extension.size <= chars.size }
 
+  Spelling { digits_start, size, has_word } = try spelling_after(chars, reader.labels)
+  if has_word { return Extension { size, is_unclear: false } }
+
+  match role_of_first_digits(reader, up_to_cut(chars[digits_start..], reader.labels)) {
+    :extension => Extension { size, is_unclear: false }
+    :unclear => Extension { size, is_unclear: true }
+    :next_number => none
+  }
+}
+
+// Returns what's spelled like an extension after a digit, whatever the plans make of it.
+fn spelling_after(chars: [Char], labels: Labels) -> Spelling? {
+  claim if result is some(it) { it.digits_start <= it.size <= chars.size }
+
   tail = skip_start(chars, c => mark(c) is :spacer | :open | :close)
   if mark(try tail.first()) is not :other { return none }
 
@@ -66,21 +83,24 @@ fn extension_after(reader: Reader, chars: [Char]) -> Extension? {
   hash_end = digits_end + skip_end(tail[digits_end..closing_end], c => c != '#').size
 
   // A # on the next line may close this extension, or belong to what follows it.
-  end = try [hash_end, digits_end].first_where(end => is_whole_extension(tail, end, reader.labels))
-  size = chars.size - tail.size + end
-  has_word = not tail[..tail.size - from_digits.size].all(is_pause)
-  if has_word { return Extension { size, is_unclear: false } }
-
-  match role_of_first_digits(reader, up_to_cut(from_digits)) {
-    :extension => Extension { size, is_unclear: false }
-    :unclear => Extension { size, is_unclear: true }
-    :next_number => none
+  end = try [hash_end, digits_end].first_where(end => is_whole_extension(tail, end, labels))
+  Spelling {
+    digits_start: chars.size - from_digits.size,
+    size: chars.size - tail.size + end,
+    has_word: not tail[..tail.size - from_digits.size].all(is_pause),
   }
 }
 
-fn up_to_cut(chars: [Char]) -> [Char] {
+// If the first cut is inside an extension, all of that is left off, since half of one would hide
+// the number before it.
+fn up_to_cut(chars: [Char], labels: Labels) -> [Char] {
+  from chars
+
   for at in 0..chars.size {
-    if cut_size(chars, at) is not none { return chars[..at] }
+    if cut_size(chars, at) is none { continue }
+    to_digit = skip_end(chars[..at], c => mark(c) is not :digit)
+    has_extension = spelling_after(chars[to_digit.size..], labels) is not none
+    return if has_extension { to_digit } else { chars[..at] }
   }
 
   chars

@@ -57,8 +57,8 @@ internal fn cuts_of(reader: Reader, piece: [Char]) -> Cuts {
 // What the digits after a comma or a semicolon are.
 internal type Role = extension | next_number | unclear
 
-// `chars` goes from digits that would do as an extension to the next cut. If a slash follows them,
-// they could also be the next number's area code, as in 030/123456;030/654321.
+// `chars` starts with digits that would do as an extension. If a slash follows them, they could
+// also be the next number's area code, as in 020/7946 0958;020/7946 0959.
 internal fn role_of_first_digits(reader: Reader, chars: [Char]) -> Role {
   [_, slash, _, ..] = bounds_of(chars) else return :extension
   after_slash = part_of(chars, slash, chars.size)
@@ -78,11 +78,10 @@ table role(
   prefix_before: Bool,
   prefix_after: Bool,
 ) -> Role {
-  false | true | _     | _     => :extension
-  _     | _    | false | true  => :extension
-  _     | _    | true  | false => :next_number
-  true  | true | _     | _     => :unclear
-  _     | _    | _     | _     => :next_number
+  false | true | _     | _    => :extension
+  _     | _    | false | true => :extension
+  true  | true | _     | _    => :unclear
+  _     | _    | _     | _    => :next_number
 }
 
 // Digits that may be an extension never go in front of what's a number without them.

@@ -156,7 +156,7 @@ test "a local number can be on either side of a slash, and have one inside it" {
 
 test "a slash after an area code doesn't leave a local number" {
   expect field_in("US", "212", "917/555-0199") == ["+19175550199"]
-  expect field_in("GB", "20", "020/7946 0958;020/7946 0959") == ["+442079460958", "+442079460959"]
+  expect field_in("GB", "20", "020/7946 0958; 020/7946 0959") == ["+442079460958", "+442079460959"]
 }
 
 test "a slash is unclear if it could be inside one number or before a local one" {
@@ -184,6 +184,7 @@ test "digits that could be an area code, or an extension before a local number, 
   field = "917/555-0123;917/555-0124"
   expect field_in("US", "212", field) == [unclear]
   expect field_in("US", none, field) == ["+19175550123", "+19175550124"]
+  expect field_in("GB", "20", "020/7946 0958;020/7946 0959") == [unclear]
 }
 
 test "what looks like a prefix after a slash keeps the digits before it as an extension" {
