@@ -79,3 +79,43 @@ test "an extension and a number after a slash are read as written, or are unclea
     }
   }
 }
+
+const unclear_extension = "the extension is unclear"
+
+test "a PIN after an extension stays in its entry, which is unclear" {
+  field = "212-555-0123,,1234567#,,7654321; 917-555-0199"
+  expect field_in(:new_york, field) == [unclear_extension, "+19175550199"]
+  expect reader_in(:new_york).parse_field(field)[0].text == "212-555-0123,,1234567#,,7654321"
+  expect field_in(:new_york, "212-555-0123,,1,,2,,2345678") == [unclear_extension]
+  expect field_in(:de, each("030 123456 x1,,654321", "030 123456 x1,654321")) == [unclear_extension]
+}
+
+test "a label, an empty cell or a lone # doesn't make a number of a PIN" {
+  between = each(" (work)", " / fax", ", ", " | ", " or ", ",,#")
+  expect field_in(:new_york, "212-555-0123 x12{between},,7654321") == [unclear_extension]
+}
+
+test "digits that a # closes before a slash are the extension" {
+  expect field_in(:new_york, "212-555-0123,,1234# / 917-555-019") == [unclear_extension]
+  expect field_in(:de, "030 123456,,123456#/7") == [unclear_extension]
+  expect field_in(:new_york, "212-555-0123,,1234# / 917-555-0199")
+    == ["+12125550123;ext=1234", "+19175550199"]
+}
+
+test "digits between an extension's comma and a slash don't join the next number" {
+  expect field_in(:new_york, "555-0123 x12,1234 / 555-0124") == [unclear_boundary]
+  expect field_in(:de, "030 123456 x1,12 / 030 654321") == [unclear_extension]
+}
+
+test "what wouldn't be an extension after a main number is still a number after an extension" {
+  next = each(",9175550199", ",,917-555-0199", ", 9175550199")
+  expect field_in(:new_york, "212-555-0123 x12{next}") == ["+12125550123;ext=12", "+19175550199"]
+  expect field_in(:new_york, "212-555-0123 x12,7654321") == ["+12125550123;ext=12", "+12127654321"]
+  expect field_in(:gb, "020/7946 0958 x12,020/7946 0959")
+    == ["+442079460958;ext=12", "+442079460959"]
+}
+
+test "a word in a cell of its own parts an extension from the next number" {
+  expect field_in(:de, "030 123456 x1\nSam,654321")
+    == ["+4930123456;ext=1", "unexpected character 'S'", "+49654321"]
+}
