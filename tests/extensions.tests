@@ -119,3 +119,50 @@ test "a word in a cell of its own parts an extension from the next number" {
   expect field_in(:de, "030 123456 x1\nSam,654321")
     == ["+4930123456;ext=1", "unexpected character 'S'", "+49654321"]
 }
+
+// What may be left in a field after an extension's digits.
+table Trailer | text: Str {
+  hash        | "#"
+  space       | " "
+  stop        | "."
+  bracket     | ")"
+  slash       | "/"
+  comma       | ","
+  semicolon   | ";"
+  bar         | "|"
+  line        | "\r\n"
+  word        | " or "
+  label       | " (work)"
+  invisible   | "\u{200e}"
+}
+
+type Trailers = List<Trailer> where it.size <= 4
+type Run = List<Digit> where 1 <= it.size <= 12
+type Runs = List<Run> where it.size <= 3
+
+test "no digits that are added after an extension and two commas are a second number" (
+  home: Home,
+  extension: Run,
+  trailers: Trailers,
+  pins: Runs,
+) {
+  marker = each(",", ";;", " x", ", (ext. ", "\n#", ";ext=")
+  field = "+44 20 7946 0958{marker}{text_of(extension)}{trailers.map(it => it.text).join("")}"
+  [entry] = reader_in(home).parse_field(field) else return
+  if entry.outcome is not :number(_) { return }
+
+  for last in ["654321", "7654321", "2079460959"] {
+    dialed = (pins.map(pin => text_of(pin)) + [last]).join(each(",,", "#,,"))
+    expect field_in(home, "{field},,{dialed}") == [unclear_extension]
+  }
+}
+
+test "digits that a # closes stay with their number, whatever follows the slash" (
+  home: Home,
+  pin: Run,
+  rest: Run,
+) {
+  first = "+44 20 7946 0958{each(",", ";", ",,")}{text_of(pin)}{each("#", ") #")}"
+  entries = reader_in(home).parse_field("{first}/{text_of(rest)}")
+  expect entries[0].text.starts_with(first)
+}

@@ -138,6 +138,19 @@ fn extension_end(reader: Reader, field: Str, at: Int) -> Int? {
   none
 }
 
+// Where the next digits end, if they and their pauses would be an extension after a main number.
+// `start` is where an extension ends, and a word in a later cell parts them from it.
+fn next_run_end(reader: Reader, field: Str, start: Int) -> Int? {
+  digits = start + try field.bytes[start..].find_where(c => c.is_digit())
+  pauses = field[..digits].trim_end_chars(ascii_set(",;")).size
+  if pauses == digits { return none }
+
+  var first_cut = start
+  while cut_size(field, first_cut) == 0 { first_cut += 1 }
+  if ["x", "Fax", "work"].any(word => field[first_cut..digits].contains(word)) { return none }
+  extension_end(reader, field, pauses - 1)
+}
+
 fn model_of_field(reader: Reader, field: Str) -> List<Entry> {
   if is_read(outcome_of(reader, field)) { return model_of_piece(reader, field) }
 
@@ -149,6 +162,7 @@ fn model_of_field(reader: Reader, field: Str) -> List<Entry> {
       start = at + cut_size(field, at)
     } else if field[at].is_digit() and extension_end(reader, field, at) is some(end) {
       kept_until = end
+      while next_run_end(reader, field, kept_until) is some(run_end) { kept_until = run_end }
     }
   }
 
@@ -172,7 +186,10 @@ table Separator | text: Str {
 type Separators = List<Separator> where it.size <= 3
 type Cells = List<(Separators, Digits)> where it.size <= 6
 
-test "a field is cut wherever parse wouldn't read an extension" (cells: Cells, last: Separators) {
+test "a field is cut wherever parse wouldn't read an extension, or one more after it" (
+  cells: Cells,
+  last: Separators,
+) {
   reader = reader_with(each(none, area_code))
   texts = cells.map(((before, digits)) => before.map(it => it.text).join("") + digits.text)
   field = texts.join("") + last.map(it => it.text).join("")
