@@ -9,6 +9,8 @@ const count = 10_000
 
 const number = "+442079460958"
 
+const unclear: List<Text> = ["it's unclear where one number ends and the next begins"]
+
 fn main() {
   plans = json.decode<List<Plan>>(plans_json)
   reader = Reader.new(plans, home: "GB", labels: ["fax"])
@@ -16,8 +18,11 @@ fn main() {
   for between in [" / ", "//", ",", "; ", "|", "\t", "\r\n", " or ", " / Fax: ", " (fax)/"] {
     numbers = List<Text>.filled(count, number)
     check(reader, between, numbers)
-    check(london, between, numbers)
+    check_one(london, "020 7946 0958", between, numbers)
     check_one(london, "7946 0958", between, numbers)
+
+    // Straight after a comma, 020 could be an extension before a local number.
+    check_one(london, "020/7946/0958", between, if between == "," { unclear } else { numbers })
 
     // The 0 after the slash looks like a prefix, so digits straight after a comma are an extension.
     with_slashes: List<Text> = if between == "," { ["the extension is unclear"] } else { numbers }
@@ -28,9 +33,7 @@ fn main() {
   with_extensions.push(number)
   for between in [",12/", ",,12,", "\nx12 / "] { check(reader, between, with_extensions) }
 
-  for between in [" / Fax / ", "/-".repeat(50)] {
-    check(reader, between, ["it's unclear where one number ends and the next begins"])
-  }
+  for between in [" / Fax / ", "/-".repeat(50)] { check(reader, between, unclear) }
 
   check(reader, " ", ["the number is too long"])
   check(reader, " Fax ", ["unexpected character 'F'"])
