@@ -22,6 +22,8 @@ None.
 14. A local number that I'm given equals the same number written in full.
 15. If I supply no area code, no number is read as local. If I supply one, it changes no answer and
     no problem for text that has no local reading.
+16. If my field is one number with an extension, adding two commas and digits never gives me a
+    second number.
 
 ## Other rules
 - A domestic prefix may always be left off. Where lengths vary widely, a local number can then pass
@@ -61,13 +63,17 @@ None.
 ## Fields
 - An invisible mark isn't white space, so a piece with nothing else gives an entry that's too short.
 - The full-width ／ is a slash. Slashes with only white space between them are in a row.
-- Digits between a comma or semicolon and a slash, with no word such as ext, are an extension if a
-  number starts after the slash and none starts with them. They're one too if what follows the slash
-  starts with a plus sign or one of the home's prefixes, and they don't. Otherwise the piece is
-  unclear if a number starts on both sides, and is cut at the comma if not. A local number counts as
-  a number here, and so does one whose own extension is in the next cell.
+- Digits between a comma or semicolon and a slash, with no word such as ext and no closing #, are an
+  extension if a number starts after the slash and none starts with them. They're one too if what
+  follows the slash starts with a plus sign or one of the home's prefixes, and they don't. Otherwise
+  the piece is unclear if a number starts on both sides, and is cut at the comma if not. A local
+  number counts as a number here, and so does one whose own extension is in the next cell.
 - That rule is only for digits that could be an extension. So 030/123456; 030/654321, with its
   space, is two numbers, and 2125550123,9175550199/2125550124 is three.
+- Commas and digits still follow an extension if only its labels, cuts, punctuation or a # come
+  between, as in 030 123456 x1 (work),654321. A word after a cut parts them from it.
+- If such digits could also start a number across a slash, the boundary is what's unclear. An entry
+  that has another fault before its extension, such as an unknown word, is blamed for that.
 - A slash after a number with a plus sign may start a second number that has none, and rule 8
   doesn't cover that. So +49 30 1234/567890 is unclear in Germany, and is one number in Britain.
 - A label's letters may have accents and vowel signs. Plans are checked before labels.

@@ -121,6 +121,9 @@ Some text from an export would otherwise pass for another number. The examples a
   both sides. A blank piece gives no entry. An extension stays with its number, as in
   `020 7946 0958, ext. 12` and `020 7946 0958,,12`, even if the number is refused. A field that
   `parse` reads as a number, or as ambiguous, is one piece.
+- **A PIN after an extension** stays in its entry, which is an `:unclear_extension`, as in
+  `212-555-0123,,1234567#,,7654321`. That's any further commas or semicolons and digits that would
+  be an extension after a main number, so `212-555-0123 x12,9175550199` is still two numbers.
 - **Labels** are the words that you supply, and none is built in. Each is one word of letters in any
   script, and isn't `or` or a word that marks an extension, or else it's refused with `:bad_label`.
   They match as whole words in either case, at the start or the end of a piece, and are set aside
@@ -132,10 +135,10 @@ Some text from an export would otherwise pass for another number. The examples a
   the problem that it has uncut, so one bad number does spoil those that slashes join it to.
 - **Digits between a comma or semicolon and a slash** may be an extension, as in
   `030 123456,12 / 030 654321`, or an area code, as in the British
-  `020/7946 0958,020/7946 0959`. They never start the next number if one also starts after the
-  slash. The plans and the dialing prefixes settle it, by a rule in NOTES.md, or else the piece is
-  `:unclear_boundary`, as `030/123456;030/654321` is in Germany, and `555-0123,1234 / 555-0124` is
-  in the US with 212.
+  `020/7946 0958,020/7946 0959`. They're always the extension if a `#` closes them, and never start
+  the next number if one also starts after the slash. The plans and the dialing prefixes settle the
+  rest, by a rule in NOTES.md, or else the piece is `:unclear_boundary`, as `030/123456;030/654321`
+  is in Germany, and `555-0123,1234 / 555-0124` is in the US with 212.
 
 ## What it can't tell
 **Spaces alone never cut a field.** In Britain, `020 7946 0958 020 7946 0959` is too long. Where
@@ -260,5 +263,5 @@ For a field, these are only tested: where it's cut, which slashes cut and when t
 labels are found, that an entry's number, choices or problem fit its text, that an extension stays
 with its number, that a local number gets your area code, and that printed numbers joined by a comma
 and a space read back. tests/field_model.tests compares fields with a model that tries every way to
-cut them, with an area code and without. tests/extensions.tests draws extensions, and puts each
-between a comma and a slash, with a number after it.
+cut them, with an area code and without. tests/extensions.tests draws extensions between a comma and a
+slash, and PINs after an extension, and checks that neither gives a number that wasn't written.

@@ -158,8 +158,8 @@ test "a long run after one pause is an extension only with its closing #" {
 }
 
 test "a number has just one extension" {
-  expect read_in("DE", "030123456,12,654321") == ["+4930123456;ext=12", "+49654321"]
-  expect read_in("DE", "030123456 x12,,030654321") == ["+4930123456;ext=12", "+4930654321"]
+  expect read_in("DE", "030123456,12,654321") == ["the extension is unclear"]
+  expect read_in("DE", "030123456 x12,,030654321") == ["the extension is unclear"]
 }
 
 test "what isn't read as an extension is cut off" {

@@ -9,11 +9,12 @@ import ./written { can_close_extension, extension_in, is_pause, is_tab_or_line_b
 // It's unclear if what's kept in it as an extension could as well start another number.
 internal data Piece { chars: [Char], is_unclear: Bool }
 
-// `size` counts from the number's last digit to the extension's last digit or #.
+// `size` counts from the end of the number, or of the extension before, to the last digit or #.
 type Extension { size: Size, is_unclear: Bool }
 
-// Where an extension is in the text after a digit. Its word is a marker such as ext or #.
-type Spelling { digits_start: Size, size: Size, has_word: Bool }
+// Where an extension is in the text after a digit. It's marked if it has a word such as ext, or a #
+// on either side, and then it can't be an area code.
+type Spelling { digits_start: Size, size: Size, is_marked: Bool }
 
 // Some of the pieces may be blank.
 internal fn pieces_of(reader: Reader, field: [Char]) -> List<Piece> {
@@ -33,6 +34,12 @@ internal fn pieces_of(reader: Reader, field: [Char]) -> List<Piece> {
         and extension_after(reader, field[at + 1..]) is some(extension) {
       at += 1 + extension.size
       if extension.is_unclear { is_unclear = true }
+
+      // A dial string may go on with a PIN. It stays in the piece, which `parse` then refuses.
+      while run_after(reader, field[at..]) is some(run) {
+        at += run.size
+        if run.is_unclear { is_unclear = true }
+      }
     } else {
       at += 1
     }
@@ -60,14 +67,43 @@ fn cut_size(field: [Char], at: Size) -> Size? {
 fn extension_after(reader: Reader, chars: [Char]) -> Extension? {
   claim if result is some(extension) { extension.size <= chars.size }
 
-  Spelling { digits_start, size, has_word } = try spelling_after(chars, reader.labels)
-  if has_word { return Extension { size, is_unclear: false } }
+  Spelling { digits_start, size, is_marked } = try spelling_after(chars, reader.labels)
+  if is_marked { return Extension { size, is_unclear: false } }
 
   match role_of_first_digits(reader, up_to_cut(chars[digits_start..], reader.labels)) {
     :extension => Extension { size, is_unclear: false }
     :unclear => Extension { size, is_unclear: true }
     :next_number => none
   }
+}
+
+// Returns the next pauses and digits after an extension, if they'd be one after a main number.
+fn run_after(reader: Reader, chars: [Char]) -> Extension? {
+  claim if result is some(run) { 0 < run.size <= chars.size }
+
+  to_digits = chars[..try chars.find_where(c => mark(c) is :digit)]
+  to_pauses = skip_end(to_digits, is_pause)
+  if to_pauses.size == to_digits.size or has_word_after_cut(to_digits) { return none }
+
+  run = try extension_after(reader, chars[to_pauses.size..])
+  Extension { ..run, size: to_pauses.size + run.size }
+}
+
+// Such a word starts another entry. A lone # doesn't, since a dial string may have one.
+fn has_word_after_cut(chars: [Char]) -> Bool {
+  var at = 0, is_cut = false
+  while at < chars.size {
+    if cut_size(chars, at) is some(size) {
+      is_cut = true
+      at += size
+    } else if is_cut and mark(chars[at]) is :other and chars[at] != '#' {
+      return true
+    } else {
+      at += 1
+    }
+  }
+
+  false
 }
 
 // Returns what's spelled like an extension after a digit, whatever the plans make of it.
@@ -87,7 +123,7 @@ fn spelling_after(chars: [Char], labels: Labels) -> Spelling? {
   Spelling {
     digits_start: chars.size - from_digits.size,
     size: chars.size - tail.size + end,
-    has_word: not tail[..tail.size - from_digits.size].all(is_pause),
+    is_marked: end > digits_end or not tail[..tail.size - from_digits.size].all(is_pause),
   }
 }
 

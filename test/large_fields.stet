@@ -35,6 +35,12 @@ fn main() {
 
   for between in [" / Fax / ", "/-".repeat(50)] { check(reader, between, unclear) }
 
+  // A PIN follows each extension, and then one extension has them all.
+  var with_pins = List<Text>.filled(count - 1, "the extension is unclear")
+  with_pins.push(number)
+  check(reader, " x12 (fax),,34; ", with_pins)
+  check_one(london, "79460958", ",,", ["the extension is unclear"])
+
   check(reader, " ", ["the number is too long"])
   check(reader, " Fax ", ["unexpected character 'F'"])
   check(reader, " / ask Sam / ", ["unexpected character 'a'"])
