@@ -166,3 +166,31 @@ test "digits that a # closes stay with their number, whatever follows the slash"
   entries = reader_in(home).parse_field("{first}/{text_of(rest)}")
   expect entries[0].text.starts_with(first)
 }
+
+test "a long run in another cell than its marker is unclear, alone or in a field" {
+  text = each(
+    "2125550123,x,9175550199",
+    "212-555-0123 ext: \n9175550199",
+    "212-555-0123 x\t1234567",
+    "212-555-0123 #;٩١٧٥٥٥٠١٩٩",
+  )
+
+  expect reader_in(:us).parse(text) fails :unclear_extension
+  expect field_in(:us, text) == [unclear_extension]
+  expect field_in(:us, "2125550124, {text} (work), 2125550125")
+    == ["+12125550124", unclear_extension, "+12125550125"]
+}
+
+test "a run is read if it's short, beside its marker or closed by a #, alone or in a field" {
+  (text, extension) = each(
+    ("212-555-0123\nExt:\t123456", "123456"),
+    ("212-555-0123 ext. 9175550199", "9175550199"),
+    ("212-555-0123 ext:\n9175550199#", "9175550199"),
+    ("2125550123,,9175550199", "9175550199"),
+    ("+12125550123;ext=9175550199", "9175550199"),
+    ("212-555-0123\n#9175550199\n", "9175550199"),
+  )
+
+  expect reader_in(:us).parse(text).text() == "+12125550123;ext={extension}"
+  expect field_in(:us, text) == ["+12125550123;ext={extension}"]
+}
