@@ -25,6 +25,7 @@ pub spec fn is_well_written(chars: [Char]) -> Bool {
     and not is_whole_decimal(main)
     and not ends_in_brackets(main)
     and (main.size == chars.size or is_extension(chars[main.size..]))
+    and not has_long_run_apart(chars[main.size..])
 }
 
 // A plus sign, and then nothing but digits and spacing.
@@ -65,6 +66,21 @@ pub spec fn is_extension(chars: [Char]) -> Bool {
     and (if start == 1 and chars[0] is ',' | ';' { end <= 6 or rest[end..].has('#') })
     and every c in rest[end..] { c == '#' or is_gap(c) or is_close(c) }
 }
+
+// Whether an extension has more than six digits, and a cell ends between its marker and them, with
+// no # to close them.
+pub spec fn has_long_run_apart(chars: [Char]) -> Bool {
+  digits_of(chars).size > 6 and any at, c in chars {
+    ends_cell(c)
+      and chars[..at].any(is_in_marker)
+      and chars[at..].any(is_digit)
+      and not chars[at..].any(is_in_marker)
+  }
+}
+
+pub spec fn ends_cell(c: Char) -> Bool { c is ',' | ';' or is_break(c) }
+
+pub spec fn is_in_marker(c: Char) -> Bool { c is 'a'..='z' | 'A'..='Z' | '#' }
 
 pub spec fn is_label(chars: [Char]) -> Bool {
   word = word_of(chars)

@@ -6,10 +6,10 @@ part proofs/written
 import unicode
 import ./numbers { Problem }
 import ./text_rules {
-  could_start_extension, digits_of, ends_in_brackets, has_break_among_digits, has_no_late_plus,
-  is_bracketed, is_break, is_close, is_digit, is_extension, is_gap, is_in_main, is_in_scheme,
-  is_label, is_open, is_open_at, is_plain, is_plus, is_well_written, is_whole_decimal,
-  leaves_each_bracket, main_part, word_of,
+  could_start_extension, digits_of, ends_cell, ends_in_brackets, has_break_among_digits,
+  has_no_late_plus, is_bracketed, is_break, is_close, is_digit, is_extension, is_gap, is_in_main,
+  is_in_marker, is_in_scheme, is_label, is_open, is_open_at, is_plain, is_plus, is_well_written,
+  is_whole_decimal, leaves_each_bracket, main_part, word_of,
 }
 
 pub data Written {
@@ -88,6 +88,15 @@ pub fn scan(text: Str) -> Written fails Problem {
     every at in 1..all.size - 1 {
       if is_digit(all[at - 1]) and all[at] is ',' | ';' and is_digit(all[at + 1]) {
         extension.size <= 6
+      }
+    }
+  }
+
+  // Nor is one that's in a later cell or line than the marker.
+  claim if succeeds and result.extension is some(extension) and extension.size > 6 {
+    every at, c in all {
+      if ends_cell(c) and all[..at].any(is_in_marker) and all[at..].any(is_digit) {
+        all[at..].any(is_in_marker)
       }
     }
   }

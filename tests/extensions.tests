@@ -194,3 +194,32 @@ test "a run is read if it's short, beside its marker or closed by a #, alone or 
   expect reader_in(:us).parse(text).text() == "+12125550123;ext={extension}"
   expect field_in(:us, text) == ["+12125550123;ext={extension}"]
 }
+
+// What may come between a marker and its digits.
+table Filler | text: Str  | ends_cell: Bool {
+  space      | " "        | false
+  colon      | ":"        | false
+  stop       | "."        | false
+  bracket    | "("        | false
+  slash      | "/"        | false
+  comma      | ","        | true
+  semicolon  | ";"        | true
+  tab        | "\t"       | true
+  line       | "\r\n"     | true
+  paragraph  | "\u{2029}" | true
+}
+
+type Fillers = List<Filler> where it.size <= 3
+
+test "digits after a marker are its extension unless they could be the next cell's number" (
+  fillers: Fillers,
+  run: Run,
+) {
+  marker = each("x", ",X", "\text", " Extn", "\nextension", "#")
+  closing = each("", " ", "#")
+  text = "2125550123{marker}{fillers.map(it => it.text).join("")}{text_of(run)}{closing}"
+  is_unclear = run.size > 6 and fillers.any(it => it.ends_cell) and closing != "#"
+  expected: Text = if is_unclear { unclear_extension } else { "+12125550123;ext={text_of(run)}" }
+  expect (reader_in(:us).parse(text).text() catch problem { "{problem}" }) == expected
+  expect field_in(:us, "{text}, 2125550124") == [expected, "+12125550124"]
+}

@@ -124,12 +124,20 @@ fn cut_size(field: Str, at: Int) -> Int {
   if has_spaces and field[at..at + 2] == "or" { 2 } else { 0 }
 }
 
-// Where the longest extension ends, among those that `parse` reads after the digit at `at`.
+// Puts a # after the digits, if they follow a marker.
+fn closed_if_marked(tail: Str) -> Text {
+  last = tail.bytes.find_last_where(c => c.is_digit()) else return tail
+  is_marked = tail[..last].has('x') or tail[..last].has('#')
+  if is_marked { "{tail[..=last]}#{tail[last + 1..]}" } else { tail }
+}
+
+// Where the longest extension ends, among those that `parse` reads after the digit at `at`. A long
+// one that's in a later cell than its marker is kept too, though it's unclear.
 fn extension_end(reader: Reader, field: Str, at: Int) -> Int? {
   for end in reverse at + 1..=field.size {
     if end < field.size and cut_size(field, end) == 0 { continue }
     tail = field[at + 1..end]
-    :number(number) = model_entry(reader, "030123456{tail}").outcome else continue
+    :number(number) = model_entry(reader, "030123456{closed_if_marked(tail)}").outcome else continue
     if number.national == "30123456" and number.extension is not none {
       return at + 2 + try tail.bytes.find_last_where(c => c.is_digit() or c == '#')
     }
