@@ -45,7 +45,7 @@ None.
   So is the full stop of a spreadsheet's decimal.
 - An extension keeps its opening zeros, and numbers with different extensions aren't equal.
 - A comma with a space after it doesn't start an extension, since it's more likely part of a list.
-- The # that lets a long extension follow one pause may have spacing or a closing bracket before it.
+- The # that closes an extension may have spacing or a closing bracket before it.
 - Empty text is too short, and so are digits that stop partway through a prefix or a country code.
 - A length counts only for the leading digits that fit in it. With 88888 and the lengths 4 and 7,
   8888 is too short.

@@ -114,6 +114,9 @@ Some text from an export would otherwise pass for another number. The examples a
 - **More than six digits directly after a single comma or semicolon,** with no label, are an
   `:unclear_extension`, since they may be a second number, as in `030123456;030654321`. A long PIN
   is read after a label, after two pauses (`,,030654321`) or with a closing `#` (`,030654321#`).
+- **More than six digits with a comma, semicolon, tab or line break between them and their marker**
+  are an `:unclear_extension` too, unless a `#` closes them. In `030123456,x,030654321`, the `x` may
+  tick a column. In a field, that's one entry, since the digits could be either.
 
 ## Reading a field
 `parse_field` cuts a field up, and reads each part as `parse` would.

@@ -7,9 +7,9 @@ import unicode
 import ./numbers { Problem }
 import ./text_rules {
   could_start_extension, digits_of, ends_cell, ends_in_brackets, has_break_among_digits,
-  has_no_late_plus, is_bracketed, is_break, is_close, is_digit, is_extension, is_gap, is_in_main,
-  is_in_marker, is_in_scheme, is_label, is_open, is_open_at, is_plain, is_plus, is_well_written,
-  is_whole_decimal, leaves_each_bracket, main_part, word_of,
+  has_long_run_apart, has_no_late_plus, is_bracketed, is_break, is_close, is_digit, is_extension,
+  is_gap, is_in_main, is_in_marker, is_in_scheme, is_label, is_open, is_open_at, is_plain, is_plus,
+  is_well_written, is_whole_decimal, leaves_each_bracket, main_part, word_of,
 }
 
 pub data Written {
@@ -29,7 +29,8 @@ internal type Mark = digit | plus | open | close | spacer | other
 
 internal const extension_labels: List<Text> = ["x", "ext", "extn", "extension", "#"]
 
-// More digits than this after a lone comma or semicolon may be the next number in a list.
+// More digits than this may be the next number in a list, unless something marks them as an
+// extension.
 const longest_unmarked_extension = 6
 
 pub fn scan(text: Str) -> Written fails Problem {
@@ -142,6 +143,7 @@ pub fn scan(text: Str) -> Written fails Problem {
 
   // In 030 123456 (12) or 030 123456 (12,13), the 12 may well be an extension.
   if is_last_digit_in_brackets(main) { fail :unclear_extension }
+  if may_be_next_cell(chars[end..]) { fail :unclear_extension }
   proof each_bracket_is_left(main)
   proof digits_stay_on_one_side(all)
   written
@@ -173,6 +175,19 @@ internal fn extension_in(tail: [Char]) -> Text fails Problem {
   if end > longest_unmarked_extension and not is_marked { fail :unclear_extension }
 
   digits_in(rest)
+}
+
+// In 2125550123,x,9175550199, the x may tick a column, and the digits be the next number. This
+// isn't part of `extension_in`, since a field has to keep such digits in the entry that's refused.
+fn may_be_next_cell(tail: [Char]) -> Bool {
+  claim result == has_long_run_apart(tail)
+
+  // Where a # closes the digits, it's the one that's found, and no digits follow it.
+  marker_end = tail.find_last_where(c => c.lower_ascii() is 'a'..='z' | '#') else return false
+  last_digit = tail.find_last_where(c => mark(c) is :digit) else return false
+  marker_end < last_digit
+    and tail[marker_end..last_digit].any(c => is_pause(c) or is_tab_or_line_break(c))
+    and digits_in(tail).size > longest_unmarked_extension
 }
 
 fn is_extension_label(label: [Char]) -> Bool {
