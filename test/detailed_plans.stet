@@ -19,7 +19,20 @@ fn plan(region: Str, leading_digits: [Text]) -> Plan {
   }
 }
 
-fn main() { check("one plan", [plan("US", exchanges())], "", ["US"]) }
+fn main() {
+  detailed = plan("US", exchanges())
+  broad = plan("US", ["2", "3", "4", "5", "6", "7", "8", "9"])
+  canada = Plan { ..detailed, region: "CA" }
+  nested = plan("US", exchanges().flat_map(it => ["{it}00", "{it}011", "{it[..3]}"]))
+  for prefix in ["", "1 ", "+1 ", "011 1 "] {
+    check("one plan", [detailed], prefix, ["US"])
+    check("its entries reversed", [plan("US", exchanges().reversed())], prefix, ["US"])
+    check("a tie", [canada, detailed], prefix, ["CA", "US"])
+    check("one carved out of another", [broad, canada], prefix, ["CA"])
+    check("no entry that fits", [plan("CA", exchanges().map(it => "{it}9")), broad], prefix, ["US"])
+    check("near misses and repeats", [nested], prefix, ["US"])
+  }
+}
 
 // The numbers are spread over all the exchanges.
 fn check(name: Str, plans: [Plan], prefix: Str, regions: [Text]) {
