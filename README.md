@@ -254,7 +254,10 @@ written.stet, and their terms are in rules.stet, text_rules.stet and field_rules
   letter counts as spacing, apart from `ー`, is tested for every character, and isn't proved. So is
   the list of tabs and line breaks.
 - They don't limit time or memory. Entries of several hundred kilobytes are tested, and so are
-  fields of 10,000 numbers. A field takes longer the more slashes there are inside each number.
+  fields of 10,000 numbers, and 10,000 valid numbers with 160,000 leading digits in a plan. A field
+  takes longer the more slashes there are inside each number. Saying why digits don't fit still goes
+  through all the leading digits, so with a plan like that, a refusal takes a millisecond or two,
+  and so may each slash in a field.
 
 These are only tested: printing, that a printed number reads back, `tel:` in capitals or with spaces
 around it, the choice between `:unexpected` and `:unclear_extension` and which character is blamed

@@ -6,10 +6,11 @@ part proofs/dialing
 import ./numbers { Number, Problem }
 import ./plans { Plan }
 import ./rules {
-  are_choices, brackets_prefix, can_mean, dials_abroad, dials_at_home, has_no_repeats,
-  has_unknown_code, have_clear_codes, is_candidate, is_dialed, is_long, is_plainly_international,
-  is_preferred, is_right_misfit, is_short, is_valid, lacks_plus, lost_its_plus, lost_its_prefix,
-  openings, rest_after, runs_over, spells, spells_properly, starts_with_exit, stops_short,
+  are_choices, are_searchable, brackets_prefix, can_mean, dials_abroad, dials_at_home,
+  has_no_repeats, has_unknown_code, have_clear_codes, is_candidate, is_dialed, is_long,
+  is_plainly_international, is_preferred, is_right_misfit, is_short, is_valid, lacks_plus,
+  lost_its_plus, lost_its_prefix, openings, rest_after, runs_over, spells, spells_properly,
+  starts_with_exit, stops_short,
 }
 import ./written { Span, Written }
 
@@ -21,7 +22,7 @@ type Reading { plan: read Plan, national: Str, rank: Rank }
 type Rank = proper | loose
 
 pub fn resolve(written: Written, plans: [Plan], home: Plan) -> Number fails Problem {
-  proved require have_clear_codes(plans)
+  proved require have_clear_codes(plans) and are_searchable(plans)
   claim if succeeds { can_mean(written, home, plans, result) }
   claim if fails :ambiguous(choices) { are_choices(written, home, plans, choices) }
   claim every number: Number {
@@ -86,6 +87,8 @@ pub fn resolve(written: Written, plans: [Plan], home: Plan) -> Number fails Prob
 }
 
 fn resolve_with_plus(written: Written, plans: [Plan]) -> Number fails Problem {
+  proved require are_searchable(plans)
+
   readings = readings_from_abroad(written.digits, written, plans)
   choose_best(readings, written) else fail misfit_abroad(readings)
 }
@@ -143,6 +146,7 @@ fn readings_from_abroad(digits: Str, written: Written, plans: [Plan]) -> List<Re
 // A domestic call reaches every region that shares the home's country code.
 fn readings_at_home(written: Written, plans: [Plan], home: Plan) -> List<Reading> {
   require not written.has_plus
+  proved require are_searchable(plans)
   claim every reading in result { reading.is_sound(written, home, plans) }
   claim every plan in plans {
     every national: Text {
@@ -244,6 +248,7 @@ fn after(opening: Str, digits: Str) -> Str? {
 }
 
 fn choose_best(readings: [Reading], written: Written) -> Number? fails Problem {
+  proved require every reading in readings { reading.plan.leading_digits.is_sorted() }
   claim every number: Number {
     is_best(readings, written, number)
       == if succeeds { result == number } else { fails :ambiguous(choices) and choices.has(number) }
@@ -254,6 +259,7 @@ fn choose_best(readings: [Reading], written: Written) -> Number? fails Problem {
 
 // Returns the one number of this rank that the plans allow, or none if they allow none.
 fn choose(readings: [Reading], rank: Rank, written: Written) -> Number? fails Problem {
+  proved require every reading in readings { reading.plan.leading_digits.is_sorted() }
   claim if succeeds and result is some(number) { offers(readings, rank, written, number) }
   claim if fails {
     fails :ambiguous(choices)

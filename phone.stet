@@ -15,9 +15,10 @@ import ./labels { Labels }
 import ./numbers
 import ./plans { check, is_digits, leading_digits_start_numbers }
 import ./rules {
-  are_digits, are_sound, can_be_area_code, can_mean, has_no_repeats, have_clear_codes, have_fault,
-  is_allowed, is_candidate, is_dialed, is_plainly_international, is_real_choice, is_right_misfit,
-  is_short, is_valid, lost_its_area_code, lost_its_plus, lost_its_prefix, owns,
+  are_digits, are_searchable, are_sound, can_be_area_code, can_mean, has_no_repeats,
+  have_clear_codes, have_fault, is_allowed, is_candidate, is_dialed, is_plainly_international,
+  is_real_choice, is_right_misfit, is_short, is_valid, lost_its_area_code, lost_its_plus,
+  lost_its_prefix, owns,
 }
 import ./text_rules {
   can_be_label, digits_of, has_break_among_digits, is_plain, is_plus, is_whole_decimal,
@@ -38,7 +39,7 @@ pub type Reader {
   area_code: Text?,
   internal readonly labels: Labels,
 }
-  claim have_clear_codes(@plans) and @plans.has(@home)
+  claim have_clear_codes(@plans) and are_searchable(@plans) and @plans.has(@home)
   claim if @area_code is some(code) { can_be_area_code(code.bytes, @home) }
 
 // `home` is the region of one of the plans. `labels` are the words that `parse_field` sets aside.
@@ -59,9 +60,8 @@ pub fn Reader.new(plans: [Plan], home: Str, labels: [Text] = [], area_code: Str?
   claim if fails :bad_label(label) { labels.has(label) and not can_be_label(label) }
   claim if fails :bad_area_code(code) { area_code == code[..] and not has_sound_home }
   claim if fails :unknown_home(region) { region == home }
-  claim if succeeds {
-    result.plans == plans and plans.has(result.home) and result.home.region == home
-  }
+  claim if succeeds { result.plans == plans.map(plan => plan.sorted()) }
+  claim if succeeds { result.plans.has(result.home) and result.home.region == home }
 
   claim if succeeds { result.area_code == area_code }
 
@@ -78,7 +78,12 @@ pub fn Reader.new(plans: [Plan], home: Str, labels: [Text] = [], area_code: Str?
   proof leading_digits_start_numbers(plans)
   home_plan = plans.first_where(plan => plan.region == home) else fail :unknown_home(home)
   if area_code is some(code) and not home_plan.allows_area_code(code) { fail :bad_area_code(code) }
-  Reader { plans, home: home_plan, area_code, labels: Labels.new(labels) }
+  Reader {
+    plans: plans.map(plan => plan.sorted()),
+    home: home_plan.sorted(),
+    area_code,
+    labels: Labels.new(labels),
+  }
 }
 
 // Returns the one number that the text can mean, or fails and says why there isn't just one.
@@ -200,17 +205,29 @@ pub fn Reader.regions(self, number: Number) -> List<Text> {
   // The caller may have built the number, and put anything in it.
   if not is_digits(number.national) { return [] }
 
-  owners =
-    @plans.filter(it => it.country_code == number.country_code and it.allows(number.national))
-  longest = owners.filter_map(plan => plan.leading_size(number.national)).max() else return []
-  proof filter_twice(
+  var regions = List<Text>(), longest = 0
+  for at, plan in @plans {
+    invariant regions
+      == @plans[..at].filter(done => done.match_size(number) == longest).map(done => done.region)
+    invariant every done in @plans[..at] { (done.match_size(number) else 0) <= longest }
+    invariant longest == 0 or any done in @plans[..at] { done.match_size(number) == longest }
+
+    size = plan.match_size(number) else continue
+    if size > longest {
+      regions.clear()
+      longest = size
+    }
+
+    if size == longest { regions.push(plan.region) }
+  }
+
+  proof filters_agree(
     @plans,
-    it => it.country_code == number.country_code and it.allows(number.national),
-    plan => plan.leading_size(number.national) == longest,
+    plan => plan.match_size(number) == longest,
     plan => owns(@plans, plan, number),
   )
 
-  owners.filter(plan => plan.leading_size(number.national) == longest).map(plan => plan.region)
+  regions
 }
 
 // Whether it's more digits than any number has, even with every prefix in front of it.

@@ -3,8 +3,8 @@
 part proofs/plans
 
 import json { Json }
-import ./numbers { printable }
-import ./rules { Digits, are_sound, have_fault, is_long, is_short, is_valid }
+import ./numbers { Number, printable }
+import ./rules { Digits, are_sound, have_fault, is_long, is_same_plan, is_short, is_valid }
 
 // How one region's numbers are dialed. Digits are held as text, since their opening zeros matter.
 pub data Plan {
@@ -59,11 +59,27 @@ PlanError is Shown {
   }
 }
 
+// The same plan, with its leading digits in order so that they can be searched.
+internal fn Plan.sorted(self) -> Plan {
+  claim result.leading_digits.is_sorted() and is_same_plan(result, self)
+
+  Plan { ..self, leading_digits: @leading_digits.sorted() }
+}
+
 // Whether these digits, with no prefixes, are a valid national number in this region.
 internal fn Plan.allows(self, national: Str) -> Bool {
-  not national.is_empty()
-    and @lengths.has(national.size)
-    and @leading_digits.any(leading => national.starts_with(leading))
+  proved require @leading_digits.is_sorted()
+  claim result == is_valid(national.bytes, self)
+
+  not national.is_empty() and @lengths.has(national.size) and @leading_size(national) is not none
+}
+
+// The size of the number's longest leading digits in this plan, or none if it isn't allowed here.
+internal fn Plan.match_size(self, number: Number) -> Int? {
+  proved require @leading_digits.is_sorted()
+
+  if @country_code != number.country_code or not @allows(number.national) { return none }
+  @leading_size(number.national)
 }
 
 // Whether more digits could make this a valid national number. A length only counts for leading
@@ -95,7 +111,8 @@ internal fn Plan.allows_area_code(self, code: Str) -> Bool {
 }
 
 // The size of the longest leading digits that a national number starts with, if it has any.
-internal fn Plan.leading_size(self, national: Str) -> Int? {
+fn Plan.leading_size(self, national: Str) -> Int? {
+  proved require @leading_digits.is_sorted()
   claim if result is some(size) {
     any it in @leading_digits { national.starts_with(it) and it.size == size }
   }
@@ -104,8 +121,24 @@ internal fn Plan.leading_size(self, national: Str) -> Int? {
     if national.starts_with(leading) { result is some(size) and leading.size <= size }
   }
 
-  matches = @leading_digits.filter(leading => national.starts_with(leading))
-  matches.map(leading => leading.size).max()
+  // A plan may have an entry for each exchange, so this is a binary search. Any entry that fits is
+  // the start of the nearest one, so if that doesn't fit, only what they share is searched again.
+  var start = national.bytes, end = @leading_digits.size
+  while end > 0 {
+    invariant end <= @leading_digits.size and start.is_prefix_of(national.bytes)
+    invariant every at, leading in @leading_digits {
+      if national.starts_with(leading) { at < end and leading.bytes.is_prefix_of(start) }
+    }
+
+    after = @leading_digits[..end].partition_point(leading => leading.bytes <= start)
+    proof fits_are_before(@leading_digits[..end], start, after)
+    nearest = try @leading_digits[..after].last()
+    if start.starts_with(nearest.bytes) { return nearest.size }
+    start = start.common_prefix(nearest.bytes)
+    end = after - 1
+  }
+
+  none
 }
 
 // Whether someone in this region who dials these digits is calling abroad.

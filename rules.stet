@@ -16,6 +16,20 @@ pub spec fn have_clear_codes(plans: [Plan]) -> Bool {
   }
 }
 
+pub spec fn are_searchable(plans: [Plan]) -> Bool {
+  every plan in plans { plan.leading_digits.is_sorted() }
+}
+
+// Whether they differ only in the order of their leading digits.
+pub spec fn is_same_plan(a: Plan, b: Plan) -> Bool {
+  a.region == b.region
+    and a.country_code == b.country_code
+    and a.exit_prefix == b.exit_prefix
+    and a.domestic_prefix == b.domestic_prefix
+    and is_permutation(a.leading_digits, b.leading_digits)
+    and a.lengths == b.lengths
+}
+
 // Whether the plans are ones that a reader has to accept.
 pub spec fn are_sound(plans: [Plan]) -> Bool {
   have_clear_codes(plans) and every at, plan in plans {

@@ -2,12 +2,7 @@
 
 part of phone
 
-proof fn filter_twice(
-  plans: [Plan],
-  first: fn(Plan) -> Bool,
-  second: fn(Plan) -> Bool,
-  both: fn(Plan) -> Bool,
-) {
-  require every plan in plans { both(plan) == (first(plan) and second(plan)) }
-  claim plans.filter(first).filter(second) == plans.filter(both)
+proof fn filters_agree(plans: [Plan], first: fn(Plan) -> Bool, second: fn(Plan) -> Bool) {
+  require every plan in plans { first(plan) == second(plan) }
+  claim plans.filter(first) == plans.filter(second)
 }

@@ -42,3 +42,37 @@ proof fn every_fit_can_be_cut(plan: Plan, national: [u8]) {
     prove is_valid(national[..length], plan)
   }
 }
+
+// In dictionary order, all that's between some digits and their start has that start too.
+proof fn start_is_shared(start: [u8], between: [u8], digits: [u8]) {
+  require start.is_prefix_of(digits)
+  claim not digits.less(start)
+  claim if not between.less(start) and not digits.less(between) { start.is_prefix_of(between) }
+
+  less_past(digits, start, start.size)
+  size = min(start.size, between.size)
+  if between[..size] == start[..size] {
+    less_past(between, start, size)
+  } else {
+    less_before(between, start, size)
+    less_before(digits, between, size)
+  }
+}
+
+// `after` is where the digits would go among the entries.
+proof fn fits_are_before(entries: [Text], digits: [u8], after: Int) {
+  require every at in 1..entries.size { entries[at - 1] <= entries[at] }
+  require 0 <= after <= entries.size
+  require after == 0 or not digits.less(entries[after - 1].bytes)
+  require after == entries.size or digits.less(entries[after].bytes)
+
+  claim every at, entry in entries {
+    if entry.bytes.is_prefix_of(digits) {
+      at < after and entry.bytes.is_prefix_of(entries[after - 1].bytes)
+    }
+  } by {
+    if entry.bytes.is_prefix_of(digits) {
+      start_is_shared(entry.bytes, entries[max(after - 1, 0)].bytes, digits)
+    }
+  }
+}

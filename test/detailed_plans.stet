@@ -22,30 +22,30 @@ fn plan(region: Str, leading_digits: [Text]) -> Plan {
 fn main() {
   detailed = plan("US", exchanges())
   broad = plan("US", ["2", "3", "4", "5", "6", "7", "8", "9"])
-  canada = Plan { ..detailed, region: "CA" }
+  canada = plan("CA", exchanges())
   nested = plan("US", exchanges().flat_map(it => ["{it}00", "{it}011", "{it[..3]}"]))
-  for prefix in ["", "1 ", "+1 ", "011 1 "] {
-    check("one plan", [detailed], prefix, ["US"])
-    check("its entries reversed", [plan("US", exchanges().reversed())], prefix, ["US"])
-    check("a tie", [canada, detailed], prefix, ["CA", "US"])
-    check("one carved out of another", [broad, canada], prefix, ["CA"])
-    check("no entry that fits", [plan("CA", exchanges().map(it => "{it}9")), broad], prefix, ["US"])
-    check("near misses and repeats", [nested], prefix, ["US"])
-  }
+  check("one plan", [detailed], ["US"])
+  check("its entries reversed", [plan("US", exchanges().reversed())], ["US"])
+  check("a tie", [canada, detailed], ["CA", "US"])
+  check("one carved out of another", [broad, canada], ["CA"])
+  check("no entry that fits", [plan("CA", exchanges().map(it => "{it}9")), broad], ["US"])
+  check("near misses and repeats", [nested], ["US"])
 }
 
 // The numbers are spread over all the exchanges.
-fn check(name: Str, plans: [Plan], prefix: Str, regions: [Text]) {
-  start = Clock.monotonic()
-  reader = Reader.new(plans, home: "US")
-  for at in 0..count {
-    national = "{200_000 + 80 * at}0123"
-    number = reader.parse("{prefix}{national}")
-    if number.national != national or reader.regions(number) != regions {
-      panic("wrong answer for {prefix}{national} with {name}")
-    }
+fn check(name: Str, plans: [Plan], regions: [Text]) {
+  for prefix in ["", "1 ", "+1 ", "011 1 "] {
+    start = Clock.monotonic()
+    reader = Reader.new(plans, home: "US")
+    for at in 0..count {
+      national = "{200_000 + 80 * at}0123"
+      number = reader.parse("{prefix}{national}")
+      if number.national != national or reader.regions(number) != regions {
+        panic("wrong answer for {prefix}{national} with {name}")
+      }
 
-    time = Clock.monotonic() - start
-    if time > 5s { panic("took {time} for {at + 1} numbers with {name}") }
+      time = Clock.monotonic() - start
+      if time > 5s { panic("took {time} for {at + 1} numbers with {name}") }
+    }
   }
 }
