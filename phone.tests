@@ -373,6 +373,17 @@ test "a message names a control character by its code, and never holds one" {
   }
 }
 
+test "a message gives a region's control characters by their codes" {
+  expect Reader.new([britain], "GB\r") fails error
+    and error.text() == "there's no plan for the home region, GBU+000D"
+
+  odd = Plan { ..britain, region: "G\u{1b}B" }
+  expect Reader.new([Plan { ..odd, lengths: [] }], "GB") fails error
+    and error.text() == "GU+001BB needs lengths, and each has to be at least 1"
+  expect Reader.new([odd, odd], "GB") fails error
+    and error.text() == "GU+001BB has more than one plan"
+}
+
 // Work that grew with the square of the size would run past the time limit.
 test "a very long entry is read like any other" {
   size = 200_000
