@@ -1,5 +1,7 @@
 // The two outcomes of reading a phone number.
 
+import ./text_rules { is_safe_to_print }
+
 // A number in canonical form, which is the same however it was written and wherever it was read.
 pub data Number {
   country_code: Text,
@@ -40,6 +42,8 @@ pub type Problem =
 
 Problem is Shown {
   fn text(self) -> Text {
+    claim is_safe_to_print(result)
+
     match self {
       :too_short => "the number is too short"
       :too_long => "the number is too long"

@@ -5,6 +5,7 @@ part proofs/plans
 import json { Json }
 import ./numbers { Number, printable }
 import ./rules { Digits, are_sound, have_fault, is_long, is_same_plan, is_short, is_valid }
+import ./text_rules { is_safe_to_print }
 
 // How one region's numbers are dialed. Digits are held as text, since their opening zeros matter.
 pub data Plan {
@@ -39,6 +40,8 @@ pub type PlanError =
 
 PlanError is Shown {
   fn text(self) -> Text {
+    claim is_safe_to_print(result)
+
     match self {
       :bad_country_code(region) => "{region}'s country code has to be digits, and not start with 0"
       :bad_exit_prefix(region) => "{region}'s exit prefix has to be digits"

@@ -190,6 +190,11 @@ pub spec fn is_in_scheme(c: Char) -> Bool {
   c is 't' | 'e' | 'l' | 'T' | 'E' | 'L' | ':' | ' ' | '\t' | '\n' | '\r' | '\u{c}'
 }
 
+// Whether it has no control character, and nothing else that could mislead on a terminal.
+pub spec fn is_safe_to_print(text: Str) -> Bool {
+  every c in text.char_list() { not c.is_unsafe_to_print() }
+}
+
 pub proof fn spaces_have_no_digits(chars: [Char]) {
   require every c in chars { c.is_space() }
   claim digits_of(chars).size == 0
