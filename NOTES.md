@@ -24,6 +24,7 @@ None.
     no problem for text that has no local reading.
 16. If my field is one number with an extension, adding two commas and digits never gives me a
     second number.
+17. No message holds a raw control character, whatever I supplied.
 
 ## Other rules
 - A domestic prefix may always be left off. Where lengths vary widely, a local number can then pass
@@ -53,7 +54,8 @@ None.
   +1 (212 555-0123 is refused. Any other bracket with no partner is ignored, and so is a second plus
   sign before the first digit.
 - Where brackets nest, only the innermost pair can mark a domestic prefix.
-- A message gives a control character by its code, such as U+001B, so it's safe to print.
+- A message gives a control character by its code, such as U+001B. So it does a line or paragraph
+  separator, and a mark that changes the direction of text.
 - A country code can't start with 0 or with another plan's code. Write Anguilla as code 1, with the
   leading digits 264.
 - A region has one plan, with at least one length and one entry of leading digits. Its domestic

@@ -180,7 +180,8 @@ extension 0.
 ## What's proved
 These hold for any plans and any text. **The rules for reading a number are proved for `parse`, and
 not for `parse_field`,** which has just those under "A field". The claims are in phone.stet and
-written.stet, and their terms are in rules.stet, text_rules.stet and field_rules.stet.
+written.stet, or beside a message, and their terms are in rules.stet, text_rules.stet and
+field_rules.stet.
 
 **Plans**
 - `Reader.new` succeeds just when the plans have none of the faults that `PlanError` lists, one of
@@ -241,6 +242,10 @@ written.stet, and their terms are in rules.stet, text_rules.stet and field_rules
 - A field that `parse` reads as a number gives one entry. That has the same number, or, only if the
   field has a slash, `:unclear_boundary`.
 - An entry's number is valid by one of the plans.
+
+**Messages**
+- No message of a `Problem` or a `PlanError` holds a control character, whatever you supplied. That
+  it gives the character's code instead, such as `U+000D`, is only tested.
 
 ## Where the proofs stop
 - They don't say that your plans match the real ones, or what the writer meant. An extension with

@@ -44,22 +44,37 @@ Problem is Shown {
   fn text(self) -> Text {
     claim is_safe_to_print(result)
 
-    match self {
+    printable(match self {
       :too_short => "the number is too short"
       :too_long => "the number is too long"
       :ambiguous(numbers) => "the number could be {numbers.map(it => it.text()).join(" or ")}"
       :wrong_length => "the number has too few or too many digits"
       :wrong_leading_digits => "no number in that country starts with those digits"
       :unknown_country => "there's no plan for that country code"
-      :unexpected(c) if c.is_unsafe_to_print() => "unexpected character {printable(c)}"
+      :unexpected(c) if c.is_unsafe_to_print() => "unexpected character {c}"
       :unexpected(c) => "unexpected character '{c}'"
       :unclear_extension => "the extension is unclear"
       :unclear_boundary => "it's unclear where one number ends and the next begins"
-    }
+    })
   }
 }
 
-// The character, or its code if it's unsafe to print.
-internal fn printable(c: Char) -> Text {
-  if c.is_unsafe_to_print() { "U+{Int(c).hex(4).upper_ascii()}" } else { "{c}" }
+// Gives each character that's unsafe to print by its code.
+internal fn printable(message: Str) -> Text {
+  claim is_safe_to_print(result)
+
+  var chars = List<Char>()
+  for c in message.char_list() {
+    invariant every done in chars { not done.is_unsafe_to_print() }
+
+    if c.is_unsafe_to_print() { chars.append(code_of(c)) } else { chars.push(c) }
+  }
+
+  Text.from_chars(chars)
+}
+
+fn code_of(c: Char) -> List<Char> {
+  claim every shown in result { ' ' <= shown <= '~' }
+
+  "U+{Int(c).hex(4).upper_ascii()}".bytes.map(byte => Char(byte))
 }

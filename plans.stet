@@ -42,7 +42,7 @@ PlanError is Shown {
   fn text(self) -> Text {
     claim is_safe_to_print(result)
 
-    match self {
+    printable(match self {
       :bad_country_code(region) => "{region}'s country code has to be digits, and not start with 0"
       :bad_exit_prefix(region) => "{region}'s exit prefix has to be digits"
       :bad_domestic_prefix(region) =>
@@ -53,12 +53,11 @@ PlanError is Shown {
       :repeated_region(region) => "{region} has more than one plan"
       :overlapping_codes(shorter, longer) => "{longer}'s country code starts with {shorter}'s"
       :unknown_home(region) => "there's no plan for the home region, {region}"
-      :bad_label(label) => "the label '{label.char_list().map(printable).join("")}' has to be one "
-        + "word of letters, and not 'or' or a word that marks an extension"
-      :bad_area_code(code) =>
-        "the area code '{code.char_list().map(printable).join("")}' has to be "
-          + "digits that start a longer national number in the home region, with no dialing prefix"
-    }
+      :bad_label(label) => "the label '{label}' has to be one word of letters, "
+        + "and not 'or' or a word that marks an extension"
+      :bad_area_code(code) => "the area code '{code}' has to be digits that start a longer "
+        + "national number in the home region, with no dialing prefix"
+    })
   }
 }
 
