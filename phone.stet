@@ -221,12 +221,7 @@ pub fn Reader.regions(self, number: Number) -> List<Text> {
     if size == longest { regions.push(plan.region) }
   }
 
-  proof filters_agree(
-    @plans,
-    plan => plan.match_size(number) == longest,
-    plan => owns(@plans, plan, number),
-  )
-
+  proof longest_matches_own(@plans, number, longest)
   regions
 }
 

@@ -2,7 +2,12 @@
 
 part of phone
 
-proof fn filters_agree(plans: [Plan], first: fn(Plan) -> Bool, second: fn(Plan) -> Bool) {
-  require every plan in plans { first(plan) == second(plan) }
-  claim plans.filter(first) == plans.filter(second)
+proof fn longest_matches_own(plans: [Plan], number: Number, longest: Int) {
+  require are_searchable(plans)
+  require every plan in plans {
+    (plan.match_size(number) == longest) == owns(plans, plan, number)
+  }
+
+  claim plans.filter(plan => plan.match_size(number) == longest)
+    == plans.filter(plan => owns(plans, plan, number))
 }
