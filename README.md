@@ -148,6 +148,16 @@ Some text from an export would otherwise pass for another number. The examples a
 lengths vary, two numbers can pass for one with no warning: in Germany, `030 1234 030 5678` gives
 +493012340305678.
 
+**Where lengths vary, digits beside a number can join it.** In Germany, `2) 0171 1234567` gives one
+wrong number, and `030/123456 030/654321` gives two.
+
+**Digits that are cut off from what they belong to are read alone.** In the US, the cells `+44` and
+`2079460958` give +12079460958 second. With the area code 212, a PIN of seven digits after an
+extension and just one comma is still a local number, as in `212-555-0123 x12,7654321`.
+
+**A number may be given without its extension,** which is then the next entry's problem, as in
+`212-555-0123, ext. 12 (days)`.
+
 A word between a number and its extension parts them, so `030 123456 (work),654321` gives two
 numbers. Digits between a comma and a slash start the next number if only that reading is valid, so
 `020 7946 0958,12 / 7946 0959` gives +441279460959 as its second.
@@ -254,7 +264,8 @@ field_rules.stet.
   with other spacing in it still gains a digit, as `171 1234567.0` does.
 - A second number can pass for an extension, with no warning. After one comma or semicolon, that's
   one of up to six digits. After two, as an empty cell leaves, it's one of any length, so in Britain
-  `02079460958,,07700900123` gives +442079460958;ext=07700900123.
+  `02079460958,,07700900123` gives +442079460958;ext=07700900123. So it is straight after a marker,
+  even one that starts a line, as in `"02079460958\n#07700900123"`.
 - Unicode's tables say which characters are digits, spaces, dashes and invisible. That no visible
   letter counts as spacing, apart from `ー`, is tested for every character, and isn't proved. So is
   the list of tabs and line breaks.
@@ -272,7 +283,8 @@ spelling of every number, local ones included, in small generated plans.
 
 For a field, these are only tested: where it's cut, which slashes cut and when they're unclear, how
 labels are found, that an entry's number, choices or problem fit its text, that an extension stays
-with its number, that a local number gets your area code, and that printed numbers joined by a comma
-and a space read back. tests/field_model.tests compares fields with a model that tries every way to
-cut them, with an area code and without. tests/extensions.tests draws extensions between a comma and a
-slash, and PINs after an extension, and checks that neither gives a number that wasn't written.
+with its number, that a PIN after one gives no second number, that a local number gets your area
+code, and that printed numbers joined by a comma and a space read back. tests/field_model.tests
+compares fields with a model that tries every way to cut them, with an area code and without.
+tests/extensions.tests draws extensions between a comma and a slash, and PINs after an extension,
+and checks that neither gives a number that wasn't written.

@@ -223,3 +223,18 @@ test "digits after a marker are its extension unless they could be the next cell
   expect (reader_in(:us).parse(text).text() catch problem { "{problem}" }) == expected
   expect field_in(:us, "{text}, 2125550124") == [expected, "+12125550124"]
 }
+
+// README.md gives these as limits.
+
+test "digits that are cut off from what they belong to are read alone" {
+  expect field_in(:us, "+44\t2079460958") == ["the number is too short", "+12079460958"]
+}
+
+test "a number may be given without its extension, which is the next entry's problem" {
+  expect field_in(:us, "212-555-0123, ext. 12 (days)") == ["+12125550123", unclear_extension]
+}
+
+test "where lengths vary, digits beside a number can join it" {
+  expect field_in(:de, "2) 0171 1234567") == ["+49201711234567"]
+  expect field_in(:de, "030/123456 030/654321") == ["+4930123456030", "+49654321"]
+}
