@@ -48,15 +48,6 @@ proof fn start_is_shared(start: [u8], between: [u8], digits: [u8]) {
   require start.is_prefix_of(digits)
   claim not digits.less(start)
   claim if not between.less(start) and not digits.less(between) { start.is_prefix_of(between) }
-
-  less_past(digits, start, start.size)
-  size = min(start.size, between.size)
-  if between[..size] == start[..size] {
-    less_past(between, start, size)
-  } else {
-    less_before(between, start, size)
-    less_before(digits, between, size)
-  }
 }
 
 // `after` is where the digits would go among the entries.
