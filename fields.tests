@@ -1,72 +1,57 @@
 import ./entries { Outcome }
+import ./helpers {
+  field_in, reader_in, summary, texts_in, too_long, too_short, unclear_boundary, unclear_extension,
+}
 import ./numbers { Number }
-import ./samples { britain, germany, italy, united_states }
-
-fn reader_in(home: Str) -> Reader {
-  Reader.new([britain, germany, italy, united_states], home, labels: [
-    "tel", "work", "mobile", "fax", "Büro",
-  ])
-}
-
-// An entry's labels, and then its number or problem.
-fn summary(entry: Entry) -> Text { (entry.labels + [entry.outcome.text()]).join(": ") }
-
-fn read_in(home: Str, field: Str) -> List<Text> { reader_in(home).parse_field(field).map(summary) }
-
-fn texts_in(home: Str, field: Str) -> List<Text> {
-  reader_in(home).parse_field(field).map(entry => entry.text)
-}
-
-const too_short = "the number is too short"
-const unclear = "it's unclear where one number ends and the next begins"
+import ./samples { britain }
 
 test "a field is cut at each sign, break and or" {
   cut = each(",", "; ", "|", "\t", "\r\n", "\u{85}", "\u{2028}", " or ", "\u{a0}OR\n", " Or or ")
   field = " 020 7946 0958{cut}07700 900123\u{a0}"
-  expect read_in("GB", field) == ["+442079460958", "+447700900123"]
+  expect field_in("GB", field) == ["+442079460958", "+447700900123"]
   expect texts_in("GB", field) == ["020 7946 0958", "07700 900123"]
 }
 
 test "spaces alone never cut, and nor does an or that lacks white space on one side" {
-  expect read_in("GB", "020 7946 0958   020 7946 0959") == ["the number is too long"]
-  expect read_in("DE", "030 1234 030 5678") == ["+493012340305678"]
+  expect field_in("GB", "020 7946 0958   020 7946 0959") == [too_long]
+  expect field_in("DE", "030 1234 030 5678") == ["+493012340305678"]
   field = each("020 7946 0958 or020", "020 7946 0958or 020", "or 020 7946 0958", "020 7946 0958 or")
-  expect read_in("GB", field) == ["unexpected character 'o'"]
+  expect field_in("GB", field) == ["unexpected character 'o'"]
 }
 
 test "one bad entry doesn't spoil the others" {
   field = "020 7946 0958 or 020 7946\nask Sam | +49 30 123456,"
-  expect read_in("GB", field)
+  expect field_in("GB", field)
     == ["+442079460958", too_short, "unexpected character 'a'", "+4930123456"]
   expect texts_in("GB", field) == ["020 7946 0958", "020 7946", "ask Sam", "+49 30 123456"]
 }
 
-test "a blank piece gives no entry" { expect read_in("GB", each("", " ,;\n", "\u{3000}")) == [] }
+test "a blank piece gives no entry" { expect field_in("GB", each("", " ,;\n", "\u{3000}")) == [] }
 
-test "an invisible mark isn't white space" { expect read_in("GB", "\u{feff}") == [too_short] }
+test "an invisible mark isn't white space" { expect field_in("GB", "\u{feff}") == [too_short] }
 
 test "digits after a cut are an entry of their own" {
-  expect read_in("GB", "020 7946 0958, 12") == ["+442079460958", too_short]
+  expect field_in("GB", "020 7946 0958, 12") == ["+442079460958", too_short]
   expect texts_in("GB", "020 7946 0958, 12") == ["020 7946 0958", "12"]
-  expect read_in("DE", "030123456;030654321") == ["+4930123456", "+4930654321"]
-  expect read_in("DE", "030 123456\t12") == ["+4930123456", too_short]
+  expect field_in("DE", "030123456;030654321") == ["+4930123456", "+4930654321"]
+  expect field_in("DE", "030 123456\t12") == ["+4930123456", too_short]
 }
 
 test "a field that's read as a single number is one piece" {
-  expect read_in("DE", each("+\t49 30 123456", "(\t030 123456\n)")) == ["+4930123456"]
-  expect read_in("DE", "tel:\n030 123456") == ["tel: +4930123456"]
-  expect read_in("GB", "020 7946 0958\nx12") == ["+442079460958;ext=12"]
-  expect read_in("DE", "030123456,654321") == ["+4930123456;ext=654321"]
-  expect read_in("DE", "1711234567,0") == ["+491711234567;ext=0"]
+  expect field_in("DE", each("+\t49 30 123456", "(\t030 123456\n)")) == ["+4930123456"]
+  expect field_in("DE", "tel:\n030 123456") == ["tel: +4930123456"]
+  expect field_in("GB", "020 7946 0958\nx12") == ["+442079460958;ext=12"]
+  expect field_in("DE", "030123456,654321") == ["+4930123456;ext=654321"]
+  expect field_in("DE", "1711234567,0") == ["+491711234567;ext=0"]
   expect texts_in("DE", "(\t49 171 1234567\n) ") == ["(\t49 171 1234567\n)"]
 }
 
 test "labels are set aside, and listed in order as they were supplied" {
   field = "Tel. 020 7946 0958 (WORK); Mobile: 07700 900123"
-  expect read_in("GB", field) == ["tel: work: +442079460958", "mobile: +447700900123"]
+  expect field_in("GB", field) == ["tel: work: +442079460958", "mobile: +447700900123"]
   expect texts_in("GB", field) == ["Tel. 020 7946 0958 (WORK)", "Mobile: 07700 900123"]
   expect reader_in("GB").parse(field) fails :unexpected('T')
-  expect read_in("GB", "Work fax 020 7946 0958 tel (work mobile)")
+  expect field_in("GB", "Work fax 020 7946 0958 tel (work mobile)")
     == ["work: fax: tel: work: mobile: +442079460958"]
 }
 
@@ -82,24 +67,24 @@ test "a label's brackets, full stop and colon go with it" {
     "020 7946 0958 - fax:",
   )
 
-  expect read_in("GB", field) == ["fax: +442079460958"]
+  expect field_in("GB", field) == ["fax: +442079460958"]
 }
 
 test "an entry with a problem has its labels too" {
-  expect read_in("GB", "Fax:") == ["fax: {too_short}"]
-  expect read_in("DE", "030 123456 (12) work") == ["work: the extension is unclear"]
-  expect read_in("DE", "BÜRO 49 171 1234567; 1711234567.0")
+  expect field_in("GB", "Fax:") == ["fax: {too_short}"]
+  expect field_in("DE", "030 123456 (12) work") == ["work: {unclear_extension}"]
+  expect field_in("DE", "BÜRO 49 171 1234567; 1711234567.0")
     == ["Büro: the number could be +49491711234567 or +491711234567", "unexpected character '.'"]
 }
 
 test "a label is a whole word, so a digit that touches one doesn't join the number" {
-  expect read_in("GB", "Telex 020 7946 0958") == ["unexpected character 'T'"]
-  expect read_in("DE", "Tel2 030 123456") == ["unexpected character 'T'"]
-  expect read_in("DE", "030 123456 {each("telefax", "2tel")}") == ["unexpected character 't'"]
+  expect field_in("GB", "Telex 020 7946 0958") == ["unexpected character 'T'"]
+  expect field_in("DE", "Tel2 030 123456") == ["unexpected character 'T'"]
+  expect field_in("DE", "030 123456 {each("telefax", "2tel")}") == ["unexpected character 't'"]
 }
 
 test "a label between two numbers is unexpected" {
-  expect read_in("GB", "Tel 020 7946 0958 Fax 020 7946 0959") == ["tel: unexpected character 'F'"]
+  expect field_in("GB", "Tel 020 7946 0958 Fax 020 7946 0959") == ["tel: unexpected character 'F'"]
 }
 
 test "no label is built in" {
@@ -139,40 +124,40 @@ test "a refused label's message is safe to print" {
 
 test "an extension stays with its number, and may have labels after it" {
   field = "020 7946 0958, ext. 12 (work), 020 7946 0959,,34"
-  expect read_in("GB", field) == ["work: +442079460958;ext=12", "+442079460959;ext=34"]
+  expect field_in("GB", field) == ["work: +442079460958;ext=12", "+442079460959;ext=34"]
   expect texts_in("GB", field) == ["020 7946 0958, ext. 12 (work)", "020 7946 0959,,34"]
 }
 
 test "an extension stays wherever it is in the field" {
   tail = each(",12", " ;12", ",,12#", ";ext=12", "\nx12", " x\t12", ", (Ext, 12)", "\t,12\n#")
   cut = each(", ", ",", ";;", "|", "\n", " or ")
-  expect read_in("GB", ["020 7946 0958{tail}"].repeat(3).join(cut))
+  expect field_in("GB", ["020 7946 0958{tail}"].repeat(3).join(cut))
     == List<Text>.filled(3, "+442079460958;ext=12")
 }
 
 test "a long run after one pause is an extension only with its closing #" {
-  expect read_in("DE", "030123456,030654321{each("#", "\t#")} | 030111111")
+  expect field_in("DE", "030123456,030654321{each("#", "\t#")} | 030111111")
     == ["+4930123456;ext=030654321", "+4930111111"]
-  expect read_in("DE", "030123456,030654321\t#12") == ["+4930123456", "+4930654321;ext=12"]
-  expect read_in("DE", "030123456 x12\n#34") == ["+4930123456;ext=12", too_short]
+  expect field_in("DE", "030123456,030654321\t#12") == ["+4930123456", "+4930654321;ext=12"]
+  expect field_in("DE", "030123456 x12\n#34") == ["+4930123456;ext=12", too_short]
 }
 
 test "a number has just one extension" {
-  expect read_in("DE", "030123456,12,654321") == ["the extension is unclear"]
-  expect read_in("DE", "030123456 x12,,030654321") == ["the extension is unclear"]
+  expect field_in("DE", "030123456,12,654321") == [unclear_extension]
+  expect field_in("DE", "030123456 x12,,030654321") == [unclear_extension]
 }
 
 test "what isn't read as an extension is cut off" {
-  expect read_in("GB", "020 7946 0958,,020 7946 0959") == ["+442079460958", "+442079460959"]
-  expect read_in("GB", "020 7946 0958, ext.") == ["+442079460958", "the extension is unclear"]
-  expect read_in("GB", "020 7946 0958 (work), ext. 12") == ["work: +442079460958", too_short]
-  expect read_in("DE", "030 123456 (work),654321") == ["work: +4930123456", "+49654321"]
-  expect read_in("DE", "Fax,,030654321") == ["fax: {too_short}", "+4930654321"]
+  expect field_in("GB", "020 7946 0958,,020 7946 0959") == ["+442079460958", "+442079460959"]
+  expect field_in("GB", "020 7946 0958, ext.") == ["+442079460958", unclear_extension]
+  expect field_in("GB", "020 7946 0958 (work), ext. 12") == ["work: +442079460958", too_short]
+  expect field_in("DE", "030 123456 (work),654321") == ["work: +4930123456", "+49654321"]
+  expect field_in("DE", "Fax,,030654321") == ["fax: {too_short}", "+4930654321"]
 }
 
 test "a bad number's extension doesn't pass for a number" {
-  expect read_in("DE", "030 12,654321") == [too_short]
-  expect read_in("DE", "Telex 030 123456,654321") == ["unexpected character 'T'"]
+  expect field_in("DE", "030 12,654321") == [too_short]
+  expect field_in("DE", "Telex 030 123456,654321") == ["unexpected character 'T'"]
 }
 
 test "printed numbers, joined by a comma and a space, read back" (draws: List<(u32, u64?)>) {
@@ -187,90 +172,93 @@ test "printed numbers, joined by a comma and a space, read back" (draws: List<(u
 }
 
 test "a slash inside a number doesn't cut" {
-  expect read_in("DE", each("030 / 123456", "/030/123456//")) == ["+4930123456"]
+  expect field_in("DE", each("030 / 123456", "/030/123456//")) == ["+4930123456"]
   expect texts_in("DE", " /030/123456// ") == ["/030/123456//"]
 }
 
 test "a slash cuts where just one way works" {
   field = "030123456{each("/", "//", " / / ", "\u{ff0f}")}030654321"
-  expect read_in("DE", field) == ["+4930123456", "+4930654321"]
+  expect field_in("DE", field) == ["+4930123456", "+4930654321"]
   expect texts_in("DE", field) == ["030123456", "030654321"]
-  expect read_in("DE", "030 123456 / Fax 030 654321") == ["+4930123456", "fax: +4930654321"]
-  expect read_in("GB", "020/7946 0958 / 07700/900123") == ["+442079460958", "+447700900123"]
-  expect read_in("DE", "+44 20 7946 0958 / 49 171 1234567")
+  expect field_in("DE", "030 123456 / Fax 030 654321") == ["+4930123456", "fax: +4930654321"]
+  expect field_in("GB", "020/7946 0958 / 07700/900123") == ["+442079460958", "+447700900123"]
+  expect field_in("DE", "+44 20 7946 0958 / 49 171 1234567")
     == ["+442079460958", "the number could be +49491711234567 or +491711234567"]
 }
 
 test "a piece is unclear if several ways work" {
-  expect read_in("DE", "030 1234 / 030 5678") == [unclear]
+  expect field_in("DE", "030 1234 / 030 5678") == [unclear_boundary]
   expect reader_in("DE").parse("030 1234 / 030 5678").text() == "+493012340305678"
-  expect read_in("DE", "Tel 030 1234/030 5678; 030 123456") == ["tel: {unclear}", "+4930123456"]
-  expect read_in("GB", "020 7946 0958 / Fax / 020 7946 0959") == [unclear]
-  expect read_in("DE", "+49 30 1234/567890") == [unclear]
-  expect read_in("GB", "+49 30 1234/567890") == ["+49301234567890"]
+  expect field_in("DE", "Tel 030 1234/030 5678; 030 123456")
+    == ["tel: {unclear_boundary}", "+4930123456"]
+  expect field_in("GB", "020 7946 0958 / Fax / 020 7946 0959") == [unclear_boundary]
+  expect field_in("DE", "+49 30 1234/567890") == [unclear_boundary]
+  expect field_in("GB", "+49 30 1234/567890") == ["+49301234567890"]
 }
 
 test "a piece keeps the problem that it has uncut if no way works" {
-  expect read_in("GB", "020 7946 0958/9") == ["the number is too long"]
-  expect read_in("GB", "020 7946 0958 / ask Sam") == ["unexpected character 'a'"]
+  expect field_in("GB", "020 7946 0958/9") == [too_long]
+  expect field_in("GB", "020 7946 0958 / ask Sam") == ["unexpected character 'a'"]
 }
 
 test "the one slash that works is found among many" {
   field = "020 7946 0958{" /-".repeat(9)} / Fax {"-/".repeat(9)} 020 7946 0959"
-  expect read_in("GB", field) == ["+442079460958", "fax: +442079460959"]
+  expect field_in("GB", field) == ["+442079460958", "fax: +442079460959"]
 }
 
 test "the longest spelling can have a slash after each digit, and an extension of any length" {
   number = "0/0/4/9/0/1/2/3/4/5/6/7/8/9/0/1/2/3/x{"7".repeat(40)}"
-  expect read_in("GB", "{number} / +44 20 7946 0958")
+  expect field_in("GB", "{number} / +44 20 7946 0958")
     == ["+491234567890123;ext={"7".repeat(40)}", "+442079460958"]
 }
 
 test "an extension stays with its number before a slash" {
   tail = each(",12", ",,12", ", ext. 12", "\nx12#")
-  expect read_in("GB", "020 7946 0958{tail} (work) / 020 7946 0959{tail}/+44 20 7946 0950")
+  expect field_in("GB", "020 7946 0958{tail} (work) / 020 7946 0959{tail}/+44 20 7946 0950")
     == ["work: +442079460958;ext=12", "+442079460959;ext=12", "+442079460950"]
 }
 
 test "an area code between a comma and a slash isn't taken for an extension" {
   pause = each(",", ";", ";;")
-  expect read_in("GB", "020/7946 0958{pause}{each("020", "20")}/7946 0959")
+  expect field_in("GB", "020/7946 0958{pause}{each("020", "20")}/7946 0959")
     == ["+442079460958", "+442079460959"]
-  expect read_in("US", "212/555-0123{pause}212/555-0124") == ["+12125550123", "+12125550124"]
+  expect field_in("US", "212/555-0123{pause}212/555-0124") == ["+12125550123", "+12125550124"]
 
   // Here a number starts after the slash too.
-  expect read_in("DE", "030/123456{pause}{each("030/", "030 / ", "0049/30/")}654321") == [unclear]
+  expect field_in("DE", "030/123456{pause}{each("030/", "030 / ", "0049/30/")}654321")
+    == [unclear_boundary]
 }
 
 test "an extension between a comma and a slash doesn't join the next number" {
   pause = each(",", ",,")
-  expect read_in("DE", "030 123456{pause}12 / {each("030", "+49 30", "0049 30")} 654321")
+  expect field_in("DE", "030 123456{pause}12 / {each("030", "+49 30", "0049 30")} 654321")
     == ["+4930123456;ext=12", "+4930654321"]
-  expect read_in("DE", "030 123456{pause}654321 / 171 1234567")
+  expect field_in("DE", "030 123456{pause}654321 / 171 1234567")
     == ["+4930123456;ext=654321", "+491711234567"]
-  expect read_in("US", "212 555 0123{pause}12 / 212 555 0124")
+  expect field_in("US", "212 555 0123{pause}12 / 212 555 0124")
     == ["+12125550123;ext=12", "+12125550124"]
 
   // As one number, 12 / 020 7946 would be valid.
-  expect read_in("GB", "020 7946 0958{pause}12 / 020 7946") == ["the extension is unclear"]
+  expect field_in("GB", "020 7946 0958{pause}12 / 020 7946") == [unclear_extension]
 }
 
 test "digits between a comma and a slash start the next number if only that reading is valid" {
-  expect read_in("GB", "020 7946 0958,12 / 7946 0959") == ["+442079460958", "+441279460959"]
+  expect field_in("GB", "020 7946 0958,12 / 7946 0959") == ["+442079460958", "+441279460959"]
 }
 
 test "a bad number with a slash doesn't spoil the one before its comma" {
-  expect read_in("GB", "020/7946 0958;020/7946") == ["+442079460958", too_short]
-  expect read_in("US", "212/555-0123,212/555") == ["+12125550123", too_short]
+  expect field_in("GB", "020/7946 0958;020/7946") == ["+442079460958", too_short]
+  expect field_in("US", "212/555-0123,212/555") == ["+12125550123", too_short]
 }
 
 test "digits between a comma and a slash are unclear if nothing says what they are" {
-  expect read_in("IT", "06/123456,06/354321; 06 111111") == [unclear, "+3906111111"]
-  expect read_in("DE", each("030 123456,012 / 030 654321", "030 123456,30/654321")) == [unclear]
+  expect field_in("IT", "06/123456,06/354321; 06 111111") == [unclear_boundary, "+3906111111"]
+  expect field_in("DE", each("030 123456,012 / 030 654321", "030 123456,30/654321"))
+    == [unclear_boundary]
 }
 
 // test/large_fields.stet tries other text between them.
 test "a field of 10,000 numbers is read" {
   field = List<Text>.filled(10_000, "020 7946 0958").join(" / ")
-  expect read_in("GB", field) == List<Text>.filled(10_000, "+442079460958")
+  expect field_in("GB", field) == List<Text>.filled(10_000, "+442079460958")
 }

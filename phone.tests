@@ -1,7 +1,12 @@
-import ./samples { belarus, britain, canada, niue, world }
+import ./helpers { choices_in, read_in }
+import ./samples { belarus, britain, canada, niue, united_states, world }
 
-// Reads a number in one of the sample regions, and prints it.
-fn read_in(home: Str, text: Str) -> Text { Reader.new(world, home).parse(text).text() }
+// Here the US has leading digits as exact as Canada's for the 800 numbers that they share.
+const sharing_800: List<Plan> = [
+  britain,
+  Plan { ..united_states, leading_digits: ["2", "3", "4", "5", "6", "7", "800", "9"] },
+  canada,
+]
 
 test "a reader needs sound plans, and one for its home" {
   expect Reader.new(world, "FR") fails :unknown_home("FR")
@@ -29,7 +34,7 @@ test "any plan with the country code can allow a number" {
 }
 
 test "a number that's cut off anywhere is too short" {
-  expect read_in("GB", "+1 800 555 0123"[..each(1..15)]) fails :too_short
+  expect read_in("GB", "+1 800 555 0123"[..each(1..15)], sharing_800) fails :too_short
   expect read_in("GB", "+683 4002"[..each(1..9)]) fails :too_short
 }
 
@@ -110,12 +115,6 @@ test "a prefix doesn't count toward the length" {
   expect read_in("GB", "020 7946 09580") fails :too_long
 }
 
-// The numbers that some text could be, or none if it isn't ambiguous.
-fn choices_in(home: Str, text: Str) -> List<Text> {
-  _ = read_in(home, text) catch :ambiguous(choices) { return choices.map(it => it.text()) }
-  []
-}
-
 test "a digit that could be the domestic prefix or part of the number is ambiguous" {
   expect choices_in("BY", "8 201 234 567") == ["+375201234567", "+3758201234567"]
   expect read_in("BY", "+375 201 234 567") == "+375201234567"
@@ -127,7 +126,8 @@ test "digits that could be the exit prefix or part of the number are ambiguous" 
 }
 
 test "a number that two regions allow isn't ambiguous" {
-  expect read_in(each("US", "CA"), each("800 555 0123", "+1 800 555 0123")) == "+18005550123"
+  text = each("800 555 0123", "+1 800 555 0123")
+  expect read_in(each("US", "CA"), text, sharing_800) == "+18005550123"
 }
 
 test "a domestic prefix after the country code is dropped" {
@@ -325,7 +325,7 @@ test "equal numbers are one key" {
 }
 
 test "the longest leading digits say which region has a number" {
-  reader = Reader.new(world, each("GB", "US", "CA"))
+  reader = Reader.new(sharing_800, each("GB", "US", "CA"))
   expect reader.regions(reader.parse("+44 20 7946 0958")) == ["GB"]
   expect reader.regions(reader.parse("+1 212 555 0123")) == ["US"]
   expect reader.regions(reader.parse("+1 416 555 0123")) == ["CA"]

@@ -18,7 +18,7 @@ pub const united_states = Plan {
   country_code: "1",
   exit_prefix: "011",
   domestic_prefix: "1",
-  leading_digits: ["2", "3", "4", "5", "6", "7", "800", "9"],
+  leading_digits: ["2", "3", "4", "5", "6", "7", "8", "9"],
   lengths: [10],
 }
 

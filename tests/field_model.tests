@@ -1,17 +1,9 @@
 // Compares the reading of a field with a slow model, which tries every way to cut it, and asks
 // `parse` about each part.
 
-import phone { Entry, Outcome, Plan, Reader }
+import phone { Entry, Outcome, Reader }
 import unicode
-
-const germany = Plan {
-  region: "DE",
-  country_code: "49",
-  exit_prefix: "00",
-  domestic_prefix: "0",
-  leading_digits: ["1", "2", "3", "4", "5", "6", "7", "8", "9"],
-  lengths: [6, 7, 8, 9, 10, 11, 12, 13],
-}
+import ../samples { germany }
 
 const labels: List<Text> = ["fax", "work"]
 
