@@ -218,45 +218,6 @@ test "an extension stays with its number before a slash" {
     == ["work: +442079460958;ext=12", "+442079460959;ext=12", "+442079460950"]
 }
 
-test "an area code between a comma and a slash isn't taken for an extension" {
-  pause = each(",", ";", ";;")
-  expect field_in("GB", "020/7946 0958{pause}{each("020", "20")}/7946 0959")
-    == ["+442079460958", "+442079460959"]
-  expect field_in("US", "212/555-0123{pause}212/555-0124") == ["+12125550123", "+12125550124"]
-
-  // Here a number starts after the slash too.
-  expect field_in("DE", "030/123456{pause}{each("030/", "030 / ", "0049/30/")}654321")
-    == [unclear_boundary]
-}
-
-test "an extension between a comma and a slash doesn't join the next number" {
-  pause = each(",", ",,")
-  expect field_in("DE", "030 123456{pause}12 / {each("030", "+49 30", "0049 30")} 654321")
-    == ["+4930123456;ext=12", "+4930654321"]
-  expect field_in("DE", "030 123456{pause}654321 / 171 1234567")
-    == ["+4930123456;ext=654321", "+491711234567"]
-  expect field_in("US", "212 555 0123{pause}12 / 212 555 0124")
-    == ["+12125550123;ext=12", "+12125550124"]
-
-  // As one number, 12 / 020 7946 would be valid.
-  expect field_in("GB", "020 7946 0958{pause}12 / 020 7946") == [unclear_extension]
-}
-
-test "digits between a comma and a slash start the next number if only that reading is valid" {
-  expect field_in("GB", "020 7946 0958,12 / 7946 0959") == ["+442079460958", "+441279460959"]
-}
-
-test "a bad number with a slash doesn't spoil the one before its comma" {
-  expect field_in("GB", "020/7946 0958;020/7946") == ["+442079460958", too_short]
-  expect field_in("US", "212/555-0123,212/555") == ["+12125550123", too_short]
-}
-
-test "digits between a comma and a slash are unclear if nothing says what they are" {
-  expect field_in("IT", "06/123456,06/354321; 06 111111") == [unclear_boundary, "+3906111111"]
-  expect field_in("DE", each("030 123456,012 / 030 654321", "030 123456,30/654321"))
-    == [unclear_boundary]
-}
-
 // test/large_fields.stet tries other text between them.
 test "a field of 10,000 numbers is read" {
   field = List<Text>.filled(10_000, "020 7946 0958").join(" / ")

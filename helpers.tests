@@ -41,3 +41,19 @@ pub const too_short = "the number is too short"
 pub const too_long = "the number is too long"
 pub const unclear_extension = "the extension is unclear"
 pub const unclear_boundary = "it's unclear where one number ends and the next begins"
+
+// The homes that a test can draw.
+pub table Home | text: Str {
+  us           | "US"
+  new_york     | "US 212"
+  gb           | "GB"
+  london       | "GB 20"
+  de           | "DE"
+  berlin       | "DE 30"
+}
+
+// Digits this low often start like a prefix or an area code.
+pub type Digit = Int where 0 <= it <= 4
+pub type Run = List<Digit> where 1 <= it.size <= 12
+
+pub fn text_of(digits: [Digit]) -> Text { digits.map(digit => "{digit}").join("") }

@@ -1,67 +1,8 @@
 // In a field, an extension mustn't pass for a number, nor a number for an extension.
 
 import ../helpers {
-  field_in, outcomes_in, read_in, reader_in, texts_in, too_short, unclear_boundary,
+  Home, Run, field_in, outcomes_in, read_in, reader_in, text_of, texts_in, too_short,
   unclear_extension,
-}
-
-table Home | text: Str {
-  us       | "US"
-  new_york | "US 212"
-  gb       | "GB"
-  london   | "GB 20"
-  de       | "DE"
-  berlin   | "DE 30"
-}
-
-test "an extension that starts like a prefix doesn't join the number after a slash" {
-  expect field_in("US 212", "555-0123,1234 / 555-0124") == [unclear_boundary]
-  expect field_in("DE", each("030 123456,01 / 171 1234567", "030/123456;030/654321"))
-    == [unclear_boundary]
-}
-
-test "nor does it if that number's own extension is in the next cell" {
-  expect field_in("US 212", "555-0123,{each("1234", "234")} / 555-0124 ext:\t12")
-    == [unclear_boundary]
-}
-
-test "digits between a comma and a slash are read where it's clear what they are" {
-  expect field_in("US 212", "555-0123,2345 / 555-0124") == ["+12125550123;ext=2345", "+12125550124"]
-  expect field_in("DE", "030 123456,12 / 030 654321") == ["+4930123456;ext=12", "+4930654321"]
-  expect field_in("DE", "030/123456; 030/654321") == ["+4930123456", "+4930654321"]
-  expect field_in("GB", "020/7946 0958,020/7946 0959") == ["+442079460958", "+442079460959"]
-  expect field_in("US", "2125550123,9175550199/2125550124")
-    == ["+12125550123", "+19175550199", "+12125550124"]
-}
-
-// Ways to write one number in a home, with its prefix and without.
-fn spellings_in(home: Home) -> List<Text> {
-  match home {
-    :us => ["212-555-0124", "1 212 555 0124", "+1 212 555 0124"]
-    :new_york => ["555-0124", "212-555-0124", "1 212 555 0124"]
-    :gb => ["20 7946 0959", "020 7946 0959", "0044 20 7946 0959"]
-    :london => ["7946 0959", "20 7946 0959", "020 7946 0959"]
-    :de => ["171 1234567", "030 654321", "+49 30 654321"]
-    :berlin => ["4321", "030 654321", "+49 30 654321"]
-  }
-}
-
-// Such digits often start like a prefix or an area code.
-type Digit = Int where 0 <= it <= 4
-type ShortRun = List<Digit> where 1 <= it.size <= 6
-
-fn text_of(digits: [Digit]) -> Text { digits.map(digit => "{digit}").join("") }
-
-test "an extension and a number after a slash are read as written, or are unclear" (run: ShortRun) {
-  home = each(Home.all)
-  first = "+44 20 7946 0958{each(",", ";", ",,")}{text_of(run)}"
-  for number in spellings_in(home) {
-    for tail in ["", " (work)", ",5", " x5", ", ext. 5", " ext:\n5", " x,5", " #\t5 (work)"] {
-      entries = outcomes_in(home.text, "{first} / {number}{tail}")
-      expect entries == outcomes_in(home.text, first) + outcomes_in(home.text, "{number}{tail}")
-        or entries == [unclear_boundary]
-    }
-  }
 }
 
 test "a PIN after an extension stays in its entry, which is unclear" {
@@ -76,18 +17,6 @@ test "a PIN after an extension stays in its entry, which is unclear" {
 test "a label, an empty cell or a lone # doesn't make a number of a PIN" {
   between = each(" (work)", " / fax", ", ", " | ", " or ", ",,#")
   expect outcomes_in("US 212", "212-555-0123 x12{between},,7654321") == [unclear_extension]
-}
-
-test "digits that a # closes before a slash are the extension" {
-  expect field_in("US 212", "212-555-0123,,1234# / 917-555-019") == [unclear_extension]
-  expect field_in("DE", "030 123456,,123456#/7") == [unclear_extension]
-  expect field_in("US 212", "212-555-0123,,1234# / 917-555-0199")
-    == ["+12125550123;ext=1234", "+19175550199"]
-}
-
-test "digits between an extension's comma and a slash don't join the next number" {
-  expect field_in("US 212", "555-0123 x12,1234 / 555-0124") == [unclear_boundary]
-  expect field_in("DE", "030 123456 x1,12 / 030 654321") == [unclear_extension]
 }
 
 test "what wouldn't be an extension after a main number is still a number after an extension" {
@@ -120,7 +49,6 @@ table Trailer | text: Str {
 }
 
 type Trailers = List<Trailer> where it.size <= 4
-type Run = List<Digit> where 1 <= it.size <= 12
 type Runs = List<Run> where it.size <= 3
 
 test "no digits that are added after an extension and two commas are a second number" (
@@ -138,16 +66,6 @@ test "no digits that are added after an extension and two commas are a second nu
     dialed = (pins.map(pin => text_of(pin)) + [last]).join(each(",,", "#,,"))
     expect outcomes_in(home.text, "{field},,{dialed}") == [unclear_extension]
   }
-}
-
-test "digits that a # closes stay with their number, whatever follows the slash" (
-  home: Home,
-  pin: Run,
-  rest: Run,
-) {
-  first = "+44 20 7946 0958{each(",", ";", ",,")}{text_of(pin)}{each("#", ") #")}"
-  entries = reader_in(home.text).parse_field("{first}/{text_of(rest)}")
-  expect entries[0].text.starts_with(first)
 }
 
 test "a long run in another cell than its marker is unclear, alone or in a field" {

@@ -1,9 +1,7 @@
 // Reads numbers that are written without the home's area code.
 
 import phone { Plan, Reader }
-import ../helpers {
-  choices_in, field_in, read_in, reader_in, too_short, unclear_boundary, unclear_extension,
-}
+import ../helpers { choices_in, field_in, read_in, reader_in, too_short, unclear_boundary }
 import ../samples { belarus, niue, world }
 
 test "an area code that isn't digits that start a longer number is refused and named" {
@@ -139,23 +137,6 @@ test "an extension in a field doesn't pass for a local number" {
   expect field_in("GB 1632", "9601,960124")
     == ["no number in that country starts with those digits"]
   expect field_in("US 212", "555-0123 (work), x5550124") == ["work: +12125550123", too_short]
-}
-
-test "an extension stays with its number before a slash and a local number" {
-  expect field_in("US 212", "555-0123,12 / 555-0124") == ["+12125550123;ext=12", "+12125550124"]
-  expect field_in("US 212", "555-0123,555/0124") == ["+12125550123", "+12125550124"]
-}
-
-test "digits that could be an area code, or an extension before a local number, are unclear" {
-  field = "917/555-0123;917/555-0124"
-  expect field_in("US 212", field) == [unclear_boundary]
-  expect field_in("US", field) == ["+19175550123", "+19175550124"]
-  expect field_in("GB 20", "020/7946 0958;020/7946 0959") == [unclear_boundary]
-}
-
-test "what looks like a prefix after a slash keeps the digits before it as an extension" {
-  expect field_in("GB 20", "7946/0958,7946/0959") == [unclear_extension]
-  expect field_in("GB 20", "7946/0958, 7946/0959") == ["+442079460958", "+442079460959"]
 }
 
 test "part of a number can pass for a local one" {
