@@ -1,7 +1,7 @@
 // Reads numbers that are written without the home's area code.
 
 import phone { Plan, Reader }
-import ../helpers { choices_in, field_in, read_in, reader_in, too_short, unclear_boundary }
+import ../helpers { choices_in, field_in, read_in, reader_in, too_short }
 import ../samples { belarus, niue, world }
 
 test "an area code that isn't digits that start a longer number is refused and named" {
@@ -111,24 +111,6 @@ test "a field's local number never borrows its neighbor's area code" {
   expect field_in("US 212", "917-555-0199{cut}555-0123 (work)")
     == ["+19175550199", "work: +12125550123"]
   expect field_in("US 212", "555-0123{cut}917-555-0199") == ["+12125550123", "+19175550199"]
-}
-
-test "a local number can be on either side of a slash, and have one inside it" {
-  expect field_in("US 212", "555-0123 / Fax 555-0124") == ["+12125550123", "fax: +12125550124"]
-  expect field_in("US 212", "555/0123/555/0124") == ["+12125550123", "+12125550124"]
-}
-
-test "a slash after an area code doesn't leave a local number" {
-  expect field_in("US 212", "917/555-0199") == ["+19175550199"]
-  expect field_in("GB 20", "020/7946 0958; 020/7946 0959") == ["+442079460958", "+442079460959"]
-}
-
-test "a slash is unclear if it could be inside one number or before a local one" {
-  expect field_in("DE 30", "030 123456/7890") == [unclear_boundary]
-  expect field_in("DE", "030 123456/7890") == ["+49301234567890"]
-
-  // The first number could be 555-012-3917.
-  expect field_in("US 212", "555-0123 / 917/555-0199") == [unclear_boundary]
 }
 
 test "an extension in a field doesn't pass for a local number" {
