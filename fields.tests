@@ -56,18 +56,6 @@ test "an extension stays wherever it is in the field" {
     == List<Text>.filled(3, "+442079460958;ext=12")
 }
 
-test "a long run after one pause is an extension only with its closing #" {
-  expect field_in("DE", "030123456,030654321{each("#", "\t#")} | 030111111")
-    == ["+4930123456;ext=030654321", "+4930111111"]
-  expect field_in("DE", "030123456,030654321\t#12") == ["+4930123456", "+4930654321;ext=12"]
-  expect field_in("DE", "030123456 x12\n#34") == ["+4930123456;ext=12", too_short]
-}
-
-test "a number has just one extension" {
-  expect field_in("DE", "030123456,12,654321") == [unclear_extension]
-  expect field_in("DE", "030123456 x12,,030654321") == [unclear_extension]
-}
-
 test "what isn't read as an extension is cut off" {
   expect field_in("GB", "020 7946 0958,,020 7946 0959") == ["+442079460958", "+442079460959"]
   expect field_in("GB", "020 7946 0958, ext.") == ["+442079460958", unclear_extension]

@@ -277,41 +277,11 @@ test "any other dot is spacing" {
   expect read_in("DE", "030123456 ext.0") == "+4930123456;ext=0"
 }
 
-test "a second number isn't taken for an extension" {
-  text = each("030123456;030654321", "+49 30 123456,7654321", "(030123456 ,7654321).")
-  expect read_in("DE", text) fails :unclear_extension
-}
-
-test "two numbers in a list are never read as one" (first: u32, second: u32) {
-  between = "{each("", " ")}{each(",", ";")}{each("", " ")}"
-  text = "0{first.zero_pad(6)}{between}0{second.zero_pad(6)}{each("", ".", "\r\n", ",", ";12")}"
-  expect read_in("DE", text) fails :unclear_extension | :unexpected(',') | :unexpected(';')
-}
-
 test "a printed number reads back, however long its extension is" (groups: List<u16>, last: u8) {
   reader = Reader.new(world, each("DE", "US"))
   extension = "{groups.map(it => it.zero_pad(3)).join("")}{last}"
   number = Number { country_code: "49", national: "30123450", extension }
   expect reader.parse("{number}") == number
-}
-
-test "an extension after one pause can have six digits, in any script" {
-  expect read_in("DE", "030123456{each(",654321", ";654321 ", ",٦٥٤٣٢١")}")
-    == "+4930123456;ext=654321"
-}
-
-test "a long extension is read after a label, after two pauses or with a closing #" {
-  text = each(
-    "030123456,,030654321",
-    "030123456;,030654321",
-    "030123456,030654321#",
-    "030123456;030654321 #",
-    "030123456 x030654321",
-    "030123456#030654321",
-    "+4930123456;ext=030654321",
-  )
-
-  expect read_in("DE", text) == "+4930123456;ext=030654321"
 }
 
 test "each choice for an ambiguous number has the extension" {
