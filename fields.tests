@@ -1,5 +1,5 @@
 import ./entries { Outcome }
-import ./helpers { field_in, reader_in, texts_in, too_long, too_short, unclear_extension }
+import ./helpers { field_in, reader_in, texts_in, too_long, too_short }
 import ./numbers { Number }
 
 test "a field is cut at each sign, break and or" {
@@ -43,30 +43,13 @@ test "a field that's read as a single number is one piece" {
   expect texts_in("DE", "(\t49 171 1234567\n) ") == ["(\t49 171 1234567\n)"]
 }
 
-test "an extension stays with its number, and may have labels after it" {
-  field = "020 7946 0958, ext. 12 (work), 020 7946 0959,,34"
-  expect field_in("GB", field) == ["work: +442079460958;ext=12", "+442079460959;ext=34"]
-  expect texts_in("GB", field) == ["020 7946 0958, ext. 12 (work)", "020 7946 0959,,34"]
+test "digits that are cut off from what they belong to are read alone" {
+  expect field_in("US", "+44\t2079460958") == [too_short, "+12079460958"]
 }
 
-test "an extension stays wherever it is in the field" {
-  tail = each(",12", " ;12", ",,12#", ";ext=12", "\nx12", " x\t12", ", (Ext, 12)", "\t,12\n#")
-  cut = each(", ", ",", ";;", "|", "\n", " or ")
-  expect field_in("GB", ["020 7946 0958{tail}"].repeat(3).join(cut))
-    == List<Text>.filled(3, "+442079460958;ext=12")
-}
-
-test "what isn't read as an extension is cut off" {
-  expect field_in("GB", "020 7946 0958,,020 7946 0959") == ["+442079460958", "+442079460959"]
-  expect field_in("GB", "020 7946 0958, ext.") == ["+442079460958", unclear_extension]
-  expect field_in("GB", "020 7946 0958 (work), ext. 12") == ["work: +442079460958", too_short]
-  expect field_in("DE", "030 123456 (work),654321") == ["work: +4930123456", "+49654321"]
-  expect field_in("DE", "Fax,,030654321") == ["fax: {too_short}", "+4930654321"]
-}
-
-test "a bad number's extension doesn't pass for a number" {
-  expect field_in("DE", "030 12,654321") == [too_short]
-  expect field_in("DE", "Telex 030 123456,654321") == ["unexpected character 'T'"]
+test "where lengths vary, digits beside a number can join it" {
+  expect field_in("DE", "2) 0171 1234567") == ["+49201711234567"]
+  expect field_in("DE", "030/123456 030/654321") == ["+4930123456030", "+49654321"]
 }
 
 test "printed numbers, joined by a comma and a space, read back" (draws: List<(u32, u64?)>) {

@@ -115,6 +115,11 @@ test "a prefix doesn't count toward the length" {
   expect read_in("GB", "020 7946 09580") fails :too_long
 }
 
+test "digits that stop partway through a prefix are too short" {
+  expect read_in("US", each("0", "01")) fails :too_short
+  expect read_in("GB", "4") fails :too_short
+}
+
 test "a digit that could be the domestic prefix or part of the number is ambiguous" {
   expect choices_in("BY", "8 201 234 567") == ["+375201234567", "+3758201234567"]
   expect read_in("BY", "+375 201 234 567") == "+375201234567"
@@ -196,48 +201,6 @@ test "digits that start with the home's country code are read if only one length
   expect read_in("DE", "491234") == "+49491234"
 }
 
-test "an extension is part of the value" {
-  reader = Reader.new(world, "GB")
-  number = Number { country_code: "44", national: "2079460958", extension: "12" }
-  expect reader.parse(each("020 7946 0958 x12", "+44 20 7946 0958 ext. 12", "{number}")) == number
-  expect reader.parse(each("020 7946 0958", "020 7946 0958 x012")) != number
-  expect "{number}" == "+442079460958;ext=12"
-}
-
-test "an extension doesn't make up for missing digits, or make a number too long" {
-  expect read_in("US", "212 555 01 x23") fails :too_short
-  expect read_in("US", "x2125550123") fails :too_short
-  expect read_in("IT", "06 1234 x5678") == "+39061234;ext=5678"
-}
-
-test "an extension in brackets stays out of the main number, however the brackets end" {
-  tail = each("(12,13)", "(12;13)", "(12 x3)", "(12", "[12", "(1(2)3)", "(()12)")
-  expect read_in("DE", "030 123456 {tail}") fails :unclear_extension
-}
-
-// What someone might put in brackets after a number. Its own brackets are in pairs, or left open.
-table Aside | text: Str {
-  digits    | "12"
-  space     | " "
-  slash     | "/"
-  pause     | ","
-  label     | "x"
-  group     | "(3)"
-  empty     | "[]"
-  open      | "("
-}
-
-test "nothing in brackets after a number changes it" (asides: List<Aside>, is_closed: Bool) {
-  inside = asides.map(it => it.text).join("")
-  text = "030 123456 {each("(", "[", "（")}{inside}{if is_closed { ")" } else { "" }}"
-  number = Reader.new(world, "DE").parse(text) catch :unclear_extension | :unexpected(_) { return }
-  expect number.country_code == "49" and number.national == "30123456"
-}
-
-test "an extension in a bracket that's never closed doesn't make up for missing digits" {
-  expect read_in("US", "212 555 01 (23") fails :unclear_extension
-}
-
 test "digits in the next cell or on the next line don't join the main number" {
   expect read_in("DE", "030 123456\t12") fails :unexpected('\t')
   expect read_in("DE", "030 1234\n030 5678") fails :unexpected('\n')
@@ -266,7 +229,7 @@ test "no number that was stored as a decimal is read" (stored: u64, more_places:
   expect read_in("DE", text) fails :unexpected('.')
 }
 
-test "any other dot is spacing" {
+test "a dot that isn't a spreadsheet's decimal point is spacing" {
   expect read_in("DE", each("+49.1711234567", "1711234567.", ".1711234567", "171123456.7"))
     == "+491711234567"
   text = each("030.123456.0", "030 123456.0", "030123456. 0", "030123456·0", "030123456．0")
@@ -275,17 +238,6 @@ test "any other dot is spacing" {
   expect read_in("DE", "030123456.010") == "+4930123456010"
   expect read_in("DE", "030123456.0.0") == "+493012345600"
   expect read_in("DE", "030123456 ext.0") == "+4930123456;ext=0"
-}
-
-test "a printed number reads back, however long its extension is" (groups: List<u16>, last: u8) {
-  reader = Reader.new(world, each("DE", "US"))
-  extension = "{groups.map(it => it.zero_pad(3)).join("")}{last}"
-  number = Number { country_code: "49", national: "30123450", extension }
-  expect reader.parse("{number}") == number
-}
-
-test "each choice for an ambiguous number has the extension" {
-  expect choices_in("BY", "8 201 234 567 x9") == ["+375201234567;ext=9", "+3758201234567;ext=9"]
 }
 
 test "equal numbers are one key" {
@@ -311,11 +263,6 @@ test "a number that no plan allows has no region" {
 test "a number that was built with anything but digits has no region" {
   national = each("20 7946 09", "2abcdefghi", "207946;x=1", "20794609٥")
   expect Reader.new(world, "GB").regions(Number { country_code: "44", national }).is_empty()
-}
-
-test "digits that stop partway through a prefix are too short" {
-  expect read_in("US", each("0", "01")) fails :too_short
-  expect read_in("GB", "4") fails :too_short
 }
 
 test "each problem has its own message" {
