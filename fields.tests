@@ -47,6 +47,15 @@ test "digits that are cut off from what they belong to are read alone" {
   expect field_in("US", "+44\t2079460958") == [too_short, "+12079460958"]
 }
 
+test "a plus sign before a line break counts only if the field has nothing else" {
+  expect field_in("DE", "+\n49 30 123456") == ["+4930123456"]
+
+  field = "030 654321 | +\n49 30 123456"
+  expect field_in("DE", field)
+    == ["+4930654321", too_short, "the number could be +494930123456 or +4930123456"]
+  expect texts_in("DE", field) == ["030 654321", "+", "49 30 123456"]
+}
+
 test "where lengths vary, digits beside a number can join it" {
   expect field_in("DE", "2) 0171 1234567") == ["+49201711234567"]
   expect field_in("DE", "030/123456 030/654321") == ["+4930123456030", "+49654321"]

@@ -214,6 +214,11 @@ test "a tab or a line break that isn't between the main number's digits is spaci
     == "+4930123456;ext=12"
 }
 
+test "an invisible mark may come after an opening tel:, but not before it" {
+  expect read_in("GB", "\u{feff}tel:+442079460958") fails :unexpected('t')
+  expect read_in("GB", "tel:\u{feff}+442079460958") == "+442079460958"
+}
+
 test "a space, a dash or a slash never ends the main number" {
   expect read_in("DE", "030 123456{each(" ", "-", "/")}12") == "+493012345612"
 }
@@ -252,6 +257,16 @@ test "the longest leading digits say which region has a number" {
   expect reader.regions(reader.parse("+1 212 555 0123")) == ["US"]
   expect reader.regions(reader.parse("+1 416 555 0123")) == ["CA"]
   expect reader.regions(reader.parse("+1 800 555 0123")) == ["US", "CA"]
+}
+
+test "leading digits may be out of order, repeated or the start of one another" {
+  a = Plan { ..united_states, region: "A", leading_digits: ["4165", "41", "41"] }
+  b = Plan { ..united_states, region: "B", leading_digits: ["416", "2"] }
+  reader = Reader.new([a, b], "A")
+  expect reader.regions(reader.parse("4165550123")) == ["A"]
+  expect reader.regions(reader.parse("4162220123")) == ["B"]
+  expect reader.regions(reader.parse("4172220123")) == ["A"]
+  expect reader.parse("4222220123") fails :wrong_leading_digits
 }
 
 test "a number that no plan allows has no region" {
@@ -299,6 +314,12 @@ test "a message gives a region's control characters by their codes" {
     and error.text() == "GU+001BB needs lengths, and each has to be at least 1"
   expect Reader.new([odd, odd], "GB") fails error
     and error.text() == "GU+001BB has more than one plan"
+}
+
+test "a message gives a direction mark or a line separator by its code, and a letter as it is" {
+  (home, shown) = each(("GB\u{202e}", "GBU+202E"), ("G\u{2028}B", "GU+2028B"), ("Öst", "Öst"))
+  expect Reader.new([britain], home) fails error
+    and error.text() == "there's no plan for the home region, {shown}"
 }
 
 // Work that grew with the square of the size would run past the time limit.

@@ -14,6 +14,16 @@ test "digits between a comma and a slash are read where it's clear what they are
     == ["+12125550123", "+19175550199", "+12125550124"]
 }
 
+test "an extension stays before a number whose own extension is in the next cell" {
+  expect field_in("US 212", "555-0123,2345 / 555-0124 ext:\t12")
+    == ["+12125550123;ext=2345", "+12125550124;ext=12"]
+}
+
+test "an extension stays between a semicolon and a full-width slash" {
+  expect field_in("US 212", "555-0123;2345\u{ff0f}555-0124")
+    == ["+12125550123;ext=2345", "+12125550124"]
+}
+
 test "an extension between a comma and a slash doesn't join the next number" {
   pause = each(",", ",,")
   expect field_in("DE", "030 123456{pause}12 / {each("030", "+49 30", "0049 30")} 654321")

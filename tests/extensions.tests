@@ -86,3 +86,9 @@ test "in a field, what isn't read as an extension is cut off" {
 test "a number may be given without its extension, which is the next entry's problem" {
   expect field_in("US", "212-555-0123, ext. 12 (days)") == ["+12125550123", unclear_extension]
 }
+
+test "a bar parts a number from its extension" {
+  field = "020 7946 0958 | ext. 12"
+  expect field_in("GB", field) == ["+442079460958", too_short]
+  expect texts_in("GB", field)[1] == "ext. 12"
+}

@@ -28,6 +28,10 @@ test "a label's brackets, full stop and colon go with it" {
   expect field_in("GB", field) == ["fax: +442079460958"]
 }
 
+test "a full-width colon after a label is unexpected" {
+  expect field_in("GB", "Tel： 020 7946 0958") == ["tel: unexpected character '：'"]
+}
+
 test "an entry with a problem has its labels too" {
   expect field_in("GB", "Fax:") == ["fax: {too_short}"]
   expect field_in("DE", "030 123456 (12) work") == ["work: {unclear_extension}"]

@@ -13,6 +13,20 @@ test "a PIN after an extension stays in its entry, which is unclear" {
     == [unclear_extension]
 }
 
+test "an entry with a PIN keeps its labels, and ends at the next cut" {
+  field = "030 123456 x1,,654321 (work) | 030 654321"
+  expect field_in("DE", field) == ["work: {unclear_extension}", "+4930654321"]
+  expect texts_in("DE", field)[0] == "030 123456 x1,,654321 (work)"
+
+  local = "555-0123 x12,34 or 555-0124"
+  expect field_in("US 212", local) == [unclear_extension, "+12125550124"]
+  expect texts_in("US 212", local)[0] == "555-0123 x12,34"
+}
+
+test "an entry with a PIN is blamed for an earlier fault" {
+  expect field_in("DE", "Telex 030 123456 x1,,654321") == ["unexpected character 'T'"]
+}
+
 test "a number has just one extension" {
   expect field_in("DE", "030123456,12,654321") == [unclear_extension]
   expect field_in("DE", "030123456 x12,,030654321") == [unclear_extension]

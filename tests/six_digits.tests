@@ -53,6 +53,11 @@ test "a long run in another cell than its marker is unclear, alone or in a field
     == ["+12125550124", unclear_extension, "+12125550125"]
 }
 
+test "a local number on the line after a marker is unclear, unless a # closes it" {
+  expect field_in("US 212", "555-0123 ext:\n5550124") == [unclear_extension]
+  expect field_in("US 212", "555-0123 x\n5550124#") == ["+12125550123;ext=5550124"]
+}
+
 test "a run is an extension if it's short, beside its marker or closed by a #" {
   (text, extension) = each(
     ("212-555-0123\nExt:\t123456", "123456"),
