@@ -70,7 +70,7 @@ longer than all its lengths, since no number could start that way.
 | `:wrong_length` | It could have either too few or too many, as when it's between two valid lengths. |
 | `:wrong_leading_digits`, `:unknown_country` | No plan has numbers that start that way. |
 | `:unexpected(char)` | There's a word or a sign that isn't understood. Nothing is skipped silently. |
-| `:unclear_extension` | A label isn't followed by one run of digits, the extension may be a second number, or the number ends inside brackets, as `030 123456 (12)` and `030 123456 (12` do. |
+| `:unclear_extension` | A marker or a pause isn't followed by one run of digits, the extension may be a second number, or the number ends inside brackets, as `030 123456 (12)` and `030 123456 (12` do. |
 | `:unclear_boundary` | Only in a field: its slashes leave it unclear where one number ends and the next begins. |
 
 ## What it reads
@@ -107,13 +107,13 @@ it's refused with `:bad_area_code`.
 Some text from an export would otherwise pass for another number. The examples are in Germany.
 - **A tab or a line break of any kind between two digits of the main number** is `:unexpected`,
   since the rest may be another cell, as in `"030 123456\t12"`. So a number that's wrapped over two
-  lines is refused too. Anywhere else, such as around the number or before a label, it's spacing.
+  lines is refused too. Anywhere else, such as around the number or before a marker, it's spacing.
 - **A spreadsheet's decimal** is `:unexpected('.')`. That's a main number whose digits are one
   unbroken run, a full stop and then only zeros, as in `1711234567.0`, with or without a plus sign
   or an extension. Other dots are spacing, as in `+49.1711234567` and `030.123456.0`.
-- **More than six digits directly after a single comma or semicolon,** with no label, are an
+- **More than six digits directly after a single comma or semicolon,** with no marker, are an
   `:unclear_extension`, since they may be a second number, as in `030123456;030654321`. A long PIN
-  is read after a label, after two pauses (`,,030654321`) or with a closing `#` (`,030654321#`).
+  is read after a marker, after two pauses (`,,030654321`) or with a closing `#` (`,030654321#`).
 - **More than six digits with a comma, semicolon, tab or line break between them and their marker**
   are an `:unclear_extension` too, unless a `#` closes them. In `030123456,x,030654321`, the `x` may
   tick a column. In a field, that's one entry, since the digits could be either.
@@ -202,7 +202,7 @@ field_rules.stet.
 **The text**
 - Nothing panics, and `parse` always ends.
 - Text has to be digits and punctuation, perhaps with `tel:` before them and an extension after.
-  An extension is a marker, such as `ext` or a comma, and then one run of digits. Any other text is
+  An extension is a marker such as `ext`, or pauses, and then one run of digits. Any other text is
   refused as `:unexpected` or `:unclear_extension`.
 - So is text with a plus sign after a digit, text with a bracket that opens among the main number's
   digits and is still open at the last of them, and text that "What it refuses" describes. Nothing

@@ -3,7 +3,7 @@
 import unicode
 import ./plans { PlanError }
 import ./text_rules { can_be_label }
-import ./written { extension_labels, mark }
+import ./written { kind_of, markers }
 
 // Each label as the caller spelled it, by a key that ignores case.
 internal type Labels { spellings: Map<Text, Text> }
@@ -21,9 +21,7 @@ internal fn Labels.new(words: [Text]) -> Labels fails PlanError {
   var spellings = Map<Text, Text>()
   for word in words {
     key = unicode.name_key(word)
-    if not is_word(word.char_list()) or key == "or" or extension_labels.has(key) {
-      fail :bad_label(word)
-    }
+    if not is_word(word.char_list()) or key == "or" or markers.has(key) { fail :bad_label(word) }
 
     if not spellings.has(key) { spellings[key] = word }
   }
@@ -80,15 +78,15 @@ fn is_letter_or_mark(c: Char) -> Bool {
 }
 
 // If a digit ended a word, the 2 of Tel2 would join the number.
-fn is_in_word(c: Char) -> Bool { is_letter_or_mark(c) or mark(c) is :digit }
+fn is_in_word(c: Char) -> Bool { is_letter_or_mark(c) or kind_of(c) is :digit }
 
-fn can_precede_label(c: Char) -> Bool { is_blank(c) or mark(c) is :open }
+fn can_precede_label(c: Char) -> Bool { is_blank(c) or kind_of(c) is :open }
 
-fn can_follow_label(c: Char) -> Bool { is_blank(c) or c is '.' | ':' or mark(c) is :close }
+fn can_follow_label(c: Char) -> Bool { is_blank(c) or c is '.' | ':' or kind_of(c) is :close }
 
 // White space or an invisible mark.
 fn is_blank(c: Char) -> Bool {
-  c.is_space() or (mark(c) is :spacer and unicode.is_default_ignorable(c))
+  c.is_space() or (kind_of(c) is :spacer and unicode.is_default_ignorable(c))
 }
 
 internal fn skip_start(chars: [Char], skips: fn(Char) -> Bool) -> [Char] {

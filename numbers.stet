@@ -33,9 +33,9 @@ pub type Problem =
   | unknown_country
   // A character that has no place there, such as a letter or a plus sign among the digits.
   | unexpected(Char)
-  // An extension's label isn't followed by one run of digits. Or the text ends with digits that may
+  // A marker or a pause isn't followed by one run of digits. Or the text ends with digits that may
   // or may not be an extension: some in brackets, or over six after a lone comma or semicolon, or
-  // in a later cell than their label.
+  // in a later cell than their marker.
   | unclear_extension
   // There are several ways to tell a field's numbers apart at its slashes. `parse` never gives it.
   | unclear_boundary

@@ -4,7 +4,7 @@ import ./labels { Labels, skip_end, skip_start }
 import ./phone { Reader }
 import ./slashes { is_slash, role_of_first_digits }
 import ./text_rules { digits_of }
-import ./written { can_close_extension, extension_in, is_pause, is_tab_or_line_break, mark }
+import ./written { can_close_extension, extension_in, is_pause, is_tab_or_line_break, kind_of }
 
 // It's unclear if what's kept in it as an extension could as well start another number.
 internal data Piece { chars: [Char], is_unclear: Bool }
@@ -30,7 +30,7 @@ internal fn pieces_of(reader: Reader, field: [Char]) -> List<Piece> {
       at += size
       start = at
       is_unclear = false
-    } else if mark(field[at]) is :digit
+    } else if kind_of(field[at]) is :digit
         and extension_after(reader, field[at + 1..]) is some(extension) {
       at += 1 + extension.size
       if extension.is_unclear { is_unclear = true }
@@ -81,7 +81,7 @@ fn extension_after(reader: Reader, chars: [Char]) -> Extension? {
 fn run_after(reader: Reader, chars: [Char]) -> Extension? {
   claim if result is some(run) { 0 < run.size <= chars.size }
 
-  to_digits = chars[..try chars.find_where(c => mark(c) is :digit)]
+  to_digits = chars[..try chars.find_where(c => kind_of(c) is :digit)]
   to_pauses = skip_end(to_digits, is_pause)
   if to_pauses.size == to_digits.size or has_word_after_cut(to_digits) { return none }
 
@@ -96,7 +96,7 @@ fn has_word_after_cut(chars: [Char]) -> Bool {
     if cut_size(chars, at) is some(size) {
       is_cut = true
       at += size
-    } else if is_cut and mark(chars[at]) is :other and chars[at] != '#' {
+    } else if is_cut and kind_of(chars[at]) is :other and chars[at] != '#' {
       return true
     } else {
       at += 1
@@ -110,11 +110,11 @@ fn has_word_after_cut(chars: [Char]) -> Bool {
 fn spelling_after(chars: [Char], labels: Labels) -> Spelling? {
   claim if result is some(it) { it.digits_start <= it.size <= chars.size }
 
-  tail = skip_start(chars, c => mark(c) is :spacer | :open | :close)
-  if mark(try tail.first()) is not :other { return none }
+  tail = skip_start(chars, c => kind_of(c) is :spacer | :open | :close)
+  if kind_of(try tail.first()) is not :other { return none }
 
-  from_digits = skip_start(tail, c => mark(c) is not :digit)
-  digits_end = tail.size - skip_start(from_digits, c => mark(c) is :digit).size
+  from_digits = skip_start(tail, c => kind_of(c) is not :digit)
+  digits_end = tail.size - skip_start(from_digits, c => kind_of(c) is :digit).size
   closing_end = tail.size - skip_start(tail[digits_end..], can_close_extension).size
   hash_end = digits_end + skip_end(tail[digits_end..closing_end], c => c != '#').size
 
@@ -134,7 +134,7 @@ fn up_to_cut(chars: [Char], labels: Labels) -> [Char] {
 
   for at in 0..chars.size {
     if cut_size(chars, at) is none { continue }
-    to_digit = skip_end(chars[..at], c => mark(c) is not :digit)
+    to_digit = skip_end(chars[..at], c => kind_of(c) is not :digit)
     has_extension = spelling_after(chars[to_digit.size..], labels) is not none
     return if has_extension { to_digit } else { chars[..at] }
   }
@@ -148,7 +148,7 @@ fn is_whole_extension(tail: [Char], end: Size, labels: Labels) -> Bool {
 
   var stop = end
   while stop < tail.size and cut_size(tail, stop) is none and not is_slash(tail[stop]) {
-    if mark(tail[stop]) is :digit { return false }
+    if kind_of(tail[stop]) is :digit { return false }
     stop += 1
   }
 

@@ -5,7 +5,7 @@ import ./field_rules { has_slash }
 import ./labels { skip_start }
 import ./phone { Reader }
 import ./text_rules { digits_of }
-import ./written { digits_in, mark }
+import ./written { digits_in, kind_of }
 
 // The ways to cut a piece at one or more slashes so that each part is read.
 internal type Cuts = no_way | one_way(List<[Char]>) | several_ways
@@ -62,7 +62,7 @@ internal type Role = extension | next_number | unclear
 internal fn role_of_first_digits(reader: Reader, chars: [Char]) -> Role {
   [_, slash, _, ..] = bounds_of(chars) else return :extension
   after_slash = part_of(chars, slash, chars.size)
-  next_digit = chars.size - skip_start(after_slash, c => mark(c) is not :digit).size
+  next_digit = chars.size - skip_start(after_slash, c => kind_of(c) is not :digit).size
   role(
     number_starts_before: starts_with_number(reader, chars, past: next_digit),
     number_starts_after: starts_with_number(reader, after_slash, past: 0),
@@ -100,8 +100,8 @@ fn starts_with_number(reader: Reader, chars: [Char], past: Int) -> Bool {
 
 // A plus sign counts as a prefix.
 fn starts_with_prefix(reader: Reader, chars: [Char]) -> Bool {
-  first = chars.first_where(c => mark(c) is :plus | :digit) else return false
-  mark(first) is :plus or reader.has_prefix(digits_in(chars))
+  first = chars.first_where(c => kind_of(c) is :plus | :digit) else return false
+  kind_of(first) is :plus or reader.has_prefix(digits_in(chars))
 }
 
 fn is_read(reader: Reader, part: [Char]) -> Bool { entry_of(reader, part).outcome.is_read() }
@@ -126,7 +126,7 @@ fn bounds_of(piece: [Char]) -> List<Size> {
 
     invariant every slash in slashes { slash <= at }
 
-    match mark(c) {
+    match kind_of(c) {
       :digit => {
         if follows_digit { bounds.extend(slashes.first_items(3)) }
         slashes.clear()
@@ -154,7 +154,7 @@ fn farthest_end(reader: Reader, piece: [Char], bounds: [Size], start: Size) -> S
   for end in start..bounds.size - 1 {
     invariant 0 <= digit_count <= bounds[end]
 
-    more = piece[bounds[end]..bounds[end + 1]].count(c => mark(c) is :digit)
+    more = piece[bounds[end]..bounds[end + 1]].count(c => kind_of(c) is :digit)
     if more > 0 and reader.is_too_many(digit_count) { return end }
     digit_count += more
   }

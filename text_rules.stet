@@ -56,13 +56,13 @@ pub spec fn is_whole_decimal(chars: [Char]) -> Bool {
   }
 }
 
-// A label, one run of digits, and perhaps some closing punctuation. After a single comma or
+// A lead-in, one run of digits, and perhaps some closing punctuation. After a single comma or
 // semicolon, more than six digits need a closing #.
 pub spec fn is_extension(chars: [Char]) -> Bool {
   start = chars.find_where(is_digit) else return false
   rest = chars[start..]
   end = rest.find_where(c => not is_digit(c)) else rest.size
-  is_label(chars[..start])
+  is_lead_in(chars[..start])
     and (if start == 1 and chars[0] is ',' | ';' { end <= 6 or rest[end..].has('#') })
     and every c in rest[end..] { c == '#' or is_gap(c) or is_close(c) }
 }
@@ -82,7 +82,8 @@ pub spec fn ends_cell(c: Char) -> Bool { c is ',' | ';' or is_break(c) }
 
 pub spec fn is_in_marker(c: Char) -> Bool { c is 'a'..='z' | 'A'..='Z' | '#' }
 
-pub spec fn is_label(chars: [Char]) -> Bool {
+// Whether it can come before an extension's digits, as pauses alone or as a marker.
+pub spec fn is_lead_in(chars: [Char]) -> Bool {
   word = word_of(chars)
   (every c in chars { c is ',' | ';' })
     or word == "x"
@@ -92,7 +93,7 @@ pub spec fn is_label(chars: [Char]) -> Bool {
     or word == "#"
 }
 
-// What's left of a label without its punctuation, in lowercase.
+// What's left of a lead-in without its punctuation, in lowercase.
 pub spec fn word_of(chars: [Char]) -> [u8] {
   chars.flat_map(c => if c is ',' | ';' | ':' | '=' or is_gap(c) or is_open(c) or is_close(c) {
     []

@@ -8,8 +8,8 @@ import ./numbers { Problem }
 import ./text_rules {
   could_start_extension, digits_of, ends_cell, ends_in_brackets, has_break_among_digits,
   has_long_run_apart, has_no_late_plus, is_bracketed, is_break, is_close, is_digit, is_extension,
-  is_gap, is_in_main, is_in_marker, is_in_scheme, is_label, is_open, is_open_at, is_plain, is_plus,
-  is_well_written, is_whole_decimal, leaves_each_bracket, main_part, word_of,
+  is_gap, is_in_main, is_in_marker, is_in_scheme, is_lead_in, is_open, is_open_at, is_plain,
+  is_plus, is_well_written, is_whole_decimal, leaves_each_bracket, main_part, word_of,
 }
 
 pub data Written {
@@ -25,9 +25,10 @@ pub data Written {
 pub data Span { start: Size, end: Size }
 
 // What a character means in the main part of a number.
-internal type Mark = digit | plus | open | close | spacer | other
+internal type Kind = digit | plus | open | close | spacer | other
 
-internal const extension_labels: List<Text> = ["x", "ext", "extn", "extension", "#"]
+// The words that announce an extension.
+internal const markers: List<Text> = ["x", "ext", "extn", "extension", "#"]
 
 // More digits than this may be the next number in a list, unless something marks them as an
 // extension.
@@ -50,13 +51,13 @@ pub fn scan(text: Str) -> Written fails Problem {
     }
   }
 
-  // The main number has all the digits before a label, and without one there's no extension.
+  // The main number has all the digits before a lead-in, and without one there's no extension.
   claim if succeeds {
     result.digits.bytes == digits_of(main_part(all))
       and (result.extension is none) == (main_part(all) == all)
   }
 
-  // The main part has no digit from after a label.
+  // The main part has no digit from after a lead-in.
   claim if succeeds {
     every at, c in all {
       if could_start_extension(c) { result.digits.size <= digits_of(all[..at]).size }
@@ -124,10 +125,10 @@ pub fn scan(text: Str) -> Written fails Problem {
   claim if succeeds { not ends_in_brackets(main_part(all)) }
   claim if succeeds { leaves_each_bracket(main_part(all)) }
 
-  // The main part ends at anything unfamiliar, so even a label that isn't known here keeps an
+  // The main part ends at anything unfamiliar, so even a marker that isn't known here keeps an
   // extension's digits out of it.
   chars = without_scheme(text).char_list()
-  end = chars.find_where(c => mark(c) is :other) else chars.size
+  end = chars.find_where(c => kind_of(c) is :other) else chars.size
   main = chars[..end]
   prove main == main_part(all)
   prove digits_of(chars) == digits_of(main) + digits_of(chars[end..])
@@ -149,7 +150,7 @@ pub fn scan(text: Str) -> Written fails Problem {
   written
 }
 
-// Reads all that follows the main part, which has to be a label and then one run of digits.
+// Reads all that follows the main part, which has to be a lead-in and then one run of digits.
 internal fn extension_in(tail: [Char]) -> Text fails Problem {
   require not tail.is_empty()
   claim succeeds == is_extension(tail)
@@ -162,15 +163,15 @@ internal fn extension_in(tail: [Char]) -> Text fails Problem {
     every c in tail { not is_plus(c) }
   }
 
-  start = tail.find_where(c => mark(c) is :digit) else tail.size
-  if not is_extension_label(tail[..start]) { fail :unexpected(tail[0]) }
+  start = tail.find_where(c => kind_of(c) is :digit) else tail.size
+  if not leads_into_extension(tail[..start]) { fail :unexpected(tail[0]) }
 
   // More digits after a gap may be another extension, or a second number.
   rest = tail[start..]
-  end = rest.find_where(c => mark(c) is not :digit) else rest.size
+  end = rest.find_where(c => kind_of(c) is not :digit) else rest.size
   if end == 0 or not rest[end..].all(can_close_extension) { fail :unclear_extension }
 
-  // A label, a second pause or a closing # shows that a long run isn't a second number.
+  // A marker, a second pause or a closing # shows that a long run isn't a second number.
   is_marked = start > 1 or not is_pause(tail[0]) or rest[end..].has('#')
   if end > longest_unmarked_extension and not is_marked { fail :unclear_extension }
 
@@ -184,36 +185,38 @@ fn may_be_next_cell(tail: [Char]) -> Bool {
 
   // Where a # closes the digits, it's the one that's found, and no digits follow it.
   marker_end = tail.find_last_where(c => c.lower_ascii() is 'a'..='z' | '#') else return false
-  last_digit = tail.find_last_where(c => mark(c) is :digit) else return false
+  last_digit = tail.find_last_where(c => kind_of(c) is :digit) else return false
   marker_end < last_digit
     and tail[marker_end..last_digit].any(c => is_pause(c) or is_tab_or_line_break(c))
     and digits_in(tail).size > longest_unmarked_extension
 }
 
-fn is_extension_label(label: [Char]) -> Bool {
-  claim result == is_label(label)
+// An extension's lead-in is all that comes before its digits. It's pauses alone, or a marker and
+// any punctuation.
+fn leads_into_extension(chars: [Char]) -> Bool {
+  claim result == is_lead_in(chars)
   claim if result {
-    every c in label { not is_plus(c) }
+    every c in chars { not is_plus(c) }
   }
 
   // A phone dials the digits after a pause. With a space, the comma is more likely part of a list.
-  if label.all(is_pause) { return true }
+  if chars.all(is_pause) { return true }
 
   var word = ""
-  for at, c in label {
-    invariant word.bytes == word_of(label[..at])
-    invariant if any done in label[..at] { is_plus(done) } {
+  for at, c in chars {
+    invariant word.bytes == word_of(chars[..at])
+    invariant if any done in chars[..at] { is_plus(done) } {
       any byte in word.bytes { byte == '+' or byte >= 0x80 }
     }
 
-    is_filler = is_pause(c) or c is ':' | '=' or mark(c) is :spacer | :open | :close
+    is_filler = is_pause(c) or c is ':' | '=' or kind_of(c) is :spacer | :open | :close
     if not is_filler { word.push_char(c.lower_ascii()) }
   }
 
-  extension_labels.has(word)
+  markers.has(word)
 }
 
-internal fn can_close_extension(c: Char) -> Bool { c == '#' or mark(c) is :spacer | :close }
+internal fn can_close_extension(c: Char) -> Bool { c == '#' or kind_of(c) is :spacer | :close }
 
 internal fn is_pause(c: Char) -> Bool { c is ',' | ';' }
 
@@ -248,8 +251,8 @@ fn has_plus(chars: [Char]) -> Bool fails Problem {
 
   claim succeeds == has_no_late_plus(chars)
 
-  at = chars.find_last_where(c => mark(c) is :plus) else return false
-  if chars[..at].any(c => mark(c) is :digit) { fail :unexpected(chars[at]) }
+  at = chars.find_last_where(c => kind_of(c) is :plus) else return false
+  if chars[..at].any(c => kind_of(c) is :digit) { fail :unexpected(chars[at]) }
   true
 }
 
@@ -270,8 +273,8 @@ fn break_among_digits(chars: [Char]) -> Char? {
   claim (result is not none) == has_break_among_digits(chars)
   claim if result is some(c) { is_break(c) and chars.has(c) }
 
-  first = try chars.find_where(c => mark(c) is :digit)
-  last = try chars.find_last_where(c => mark(c) is :digit)
+  first = try chars.find_where(c => kind_of(c) is :digit)
+  last = try chars.find_last_where(c => kind_of(c) is :digit)
   chars[first..last].first_where(is_tab_or_line_break)
 }
 
@@ -283,9 +286,9 @@ internal fn is_tab_or_line_break(c: Char) -> Bool {
 fn has_zero_fraction(chars: [Char]) -> Bool {
   claim result == is_whole_decimal(chars)
 
-  first = chars.find_where(c => mark(c) is :digit) else return false
-  last = chars.find_last_where(c => mark(c) is :digit) else return false
-  point = first + (chars[first..last].find_where(c => mark(c) is not :digit) else return false)
+  first = chars.find_where(c => kind_of(c) is :digit) else return false
+  last = chars.find_last_where(c => kind_of(c) is :digit) else return false
+  point = first + (chars[first..last].find_where(c => kind_of(c) is not :digit) else return false)
   chars[point] == '.' and chars[point + 1..=last].all(c => ascii_digit(c) == '0')
 }
 
@@ -293,8 +296,8 @@ fn has_zero_fraction(chars: [Char]) -> Bool {
 fn is_last_digit_in_brackets(chars: [Char]) -> Bool {
   claim result == ends_in_brackets(chars)
 
-  first = chars.find_where(c => mark(c) is :digit) else return false
-  last = chars.find_last_where(c => mark(c) is :digit) else return false
+  first = chars.find_where(c => kind_of(c) is :digit) else return false
+  last = chars.find_last_where(c => kind_of(c) is :digit) else return false
   var unmatched_closes = 0
   for at in reverse first..last {
     invariant unmatched_closes == chars[at..last].count(is_close) - chars[at..last].count(is_open)
@@ -302,7 +305,7 @@ fn is_last_digit_in_brackets(chars: [Char]) -> Bool {
       chars[start..last].count(is_open) <= chars[start..last].count(is_close)
     }
 
-    match mark(chars[at]) {
+    match kind_of(chars[at]) {
       :open if unmatched_closes == 0 => {
         prove chars[at..last].count(is_open) > chars[at..last].count(is_close)
         return true
@@ -333,7 +336,7 @@ fn bracketed_in(chars: [Char]) -> List<Span> {
     // The spans so far are those of the text so far.
     invariant every span: Span { spans.has(span) == is_bracketed(chars[..at], span) }
 
-    match mark(c) {
+    match kind_of(c) {
       :digit => digit_count += 1
       :open => opened_at = digit_count
       :close => if opened_at.take() is some(start) and start < digit_count {
@@ -348,7 +351,7 @@ fn bracketed_in(chars: [Char]) -> List<Span> {
 
 fn ascii_digit(c: Char) -> Ascii? { u8(0x30 + try unicode.digit_value(c)) }
 
-internal fn mark(c: Char) -> Mark {
+internal fn kind_of(c: Char) -> Kind {
   claim (result is not :other) == is_in_main(c)
   claim if could_start_extension(c) { result is :other }
   claim (result is :plus) == is_plus(c)

@@ -44,7 +44,7 @@ test "where brackets nest, only the innermost are partners" {
   expect scan("(+44 (0)20) 7946").bracketed == [Span { start: 2, end: 3 }]
 }
 
-test "an extension can be labeled in many ways" {
+test "an extension can be introduced in many ways" {
   tail = each(
     "x45",
     " X 45",
@@ -72,16 +72,16 @@ test "an extension keeps its opening zeros" {
   expect scan("212 555 0123").extension is none
 }
 
-test "digits after an unknown label are refused, and not added to the number" {
+test "digits after an unknown marker are refused, and not added to the number" {
   expect scan("030 123456 Durchwahl 12") fails :unexpected('D')
   expect scan("030 123456 extra 12") fails :unexpected('e')
   expect scan("030 123456*12") fails :unexpected('*')
   expect scan("030 123456, 654321") fails :unexpected(',')
 }
 
-test "digits after a label in another script are refused, and not added to the number" {
-  label = each("доб.", "内線", "داخلي", "εσωτ.", "ｘ", "＃", "，", "→", "☎")
-  expect scan("030 123456 {label} 12") fails :unexpected(c) and c == label.char_list()[0]
+test "digits after a marker in another script are refused, and not added to the number" {
+  marker = each("доб.", "内線", "داخلي", "εσωτ.", "ｘ", "＃", "，", "→", "☎")
+  expect scan("030 123456 {marker} 12") fails :unexpected(c) and c == marker.char_list()[0]
 }
 
 // The prover can't see into Unicode's tables, so this tries every character.
@@ -89,7 +89,7 @@ test "no letter or sign of any script lets the digits after it join the main num
   var skipped = List<Char>()
   for code in 0..=0x10ffff {
     c = Char.of(u32(code)) else continue
-    if mark(c) is :other or unicode.is_digit(c) { continue }
+    if kind_of(c) is :other or unicode.is_digit(c) { continue }
     is_blank = c.is_space() or unicode.is_default_ignorable(c)
     if not is_blank and unicode.category(c) is not :dash_punctuation { skipped.push(c) }
   }

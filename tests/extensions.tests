@@ -44,7 +44,7 @@ table Aside | text: Str {
   space     | " "
   slash     | "/"
   pause     | ","
-  label     | "x"
+  marker    | "x"
   group     | "(3)"
   empty     | "[]"
   open      | "("

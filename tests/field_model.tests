@@ -78,7 +78,7 @@ table Filler | text: Str {
   dashed     | "/-"
   plus       | "+"
   hash       | "#"
-  extension  | "x"
+  marker     | "x"
   brackets   | "()"
   fax        | " Fax: "
   work       | " (work) "
@@ -117,10 +117,10 @@ fn cut_size(field: Str, at: Int) -> Int {
 }
 
 // Puts a # after the digits, if they follow a marker.
-fn closed_if_marked(tail: Str) -> Text {
+fn closed_after_marker(tail: Str) -> Text {
   last = tail.bytes.find_last_where(c => c.is_digit()) else return tail
-  is_marked = tail[..last].has('x') or tail[..last].has('#')
-  if is_marked { "{tail[..=last]}#{tail[last + 1..]}" } else { tail }
+  has_marker = tail[..last].has('x') or tail[..last].has('#')
+  if has_marker { "{tail[..=last]}#{tail[last + 1..]}" } else { tail }
 }
 
 // Where the longest extension ends, among those that `parse` reads after the digit at `at`. A long
@@ -129,7 +129,8 @@ fn extension_end(reader: Reader, field: Str, at: Int) -> Int? {
   for end in reverse at + 1..=field.size {
     if end < field.size and cut_size(field, end) == 0 { continue }
     tail = field[at + 1..end]
-    :number(number) = model_entry(reader, "030123456{closed_if_marked(tail)}").outcome else continue
+    :number(number) =
+      model_entry(reader, "030123456{closed_after_marker(tail)}").outcome else continue
     if number.national == "30123456" and number.extension is not none {
       return at + 2 + try tail.bytes.find_last_where(c => c.is_digit() or c == '#')
     }
@@ -140,7 +141,7 @@ fn extension_end(reader: Reader, field: Str, at: Int) -> Int? {
 
 // Where the next digits end, if they and their pauses would be an extension after a main number.
 // `start` is where an extension ends, and a word in a later cell parts them from it.
-fn next_run_end(reader: Reader, field: Str, start: Int) -> Int? {
+fn pin_end(reader: Reader, field: Str, start: Int) -> Int? {
   digits = start + try field.bytes[start..].find_where(c => c.is_digit())
   pauses = field[..digits].trim_end_chars(ascii_set(",;")).size
   if pauses == digits { return none }
@@ -162,7 +163,7 @@ fn model_of_field(reader: Reader, field: Str) -> List<Entry> {
       start = at + cut_size(field, at)
     } else if field[at].is_digit() and extension_end(reader, field, at) is some(end) {
       kept_until = end
-      while next_run_end(reader, field, kept_until) is some(run_end) { kept_until = run_end }
+      while pin_end(reader, field, kept_until) is some(after_pin) { kept_until = after_pin }
     }
   }
 
@@ -178,7 +179,7 @@ table Separator | text: Str {
   word          | " or "
   space         | " "
   hash          | "#"
-  extension     | "x"
+  marker        | "x"
   fax           | " Fax: "
   work          | " (work) "
 }

@@ -75,8 +75,8 @@ test "no digits that are added after an extension and two commas are a second nu
   trailers: Trailers,
   pins: Runs,
 ) {
-  marker = each(",", ";;", " x", ", (ext. ", "\n#", ";ext=")
-  field = "+44 20 7946 0958{marker}{text_of(extension)}{trailers.map(it => it.text).join("")}"
+  lead_in = each(",", ";;", " x", ", (ext. ", "\n#", ";ext=")
+  field = "+44 20 7946 0958{lead_in}{text_of(extension)}{trailers.map(it => it.text).join("")}"
   [entry] = reader_in(home.text).parse_field(field) else return
   if entry.outcome is not :number(_) { return }
 
