@@ -29,7 +29,7 @@ internal fn Outcome.is_read(self) -> Bool { self is :number(_) | :problem(:ambig
 
 internal fn entry_of(reader: Reader, chars: [Char]) -> Entry {
   claim digits_of(result.text.char_list()) == digits_of(chars)
-  claim reader.allows(result.outcome)
+  claim reader.is_valid_outcome(result.outcome)
 
   trimmed = trim(chars)
   labeled = reader.labels.set_aside(trimmed)
@@ -39,7 +39,7 @@ internal fn entry_of(reader: Reader, chars: [Char]) -> Entry {
 
 internal fn outcome_of(reader: Reader, text: Str) -> Outcome {
   claim if reader.parse(text) returns number { result == :number(number) }
-  claim reader.allows(result)
+  claim reader.is_valid_outcome(result)
 
   number = reader.parse(text) catch problem { return :problem(problem) }
   :number(number)

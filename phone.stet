@@ -16,7 +16,7 @@ import ./numbers
 import ./plans { check, is_digits, leading_digits_start_numbers }
 import ./rules {
   are_digits, are_searchable, are_sound, can_be_area_code, can_mean, has_no_repeats,
-  have_clear_codes, have_fault, is_allowed, is_candidate, is_dialed, is_plainly_international,
+  have_clear_codes, have_fault, is_in_any_plan, is_candidate, is_dialed, is_plainly_international,
   is_real_choice, is_right_misfit, is_short, is_valid, lost_its_area_code, lost_its_plus,
   lost_its_prefix, owns,
 }
@@ -191,7 +191,7 @@ pub fn Reader.parse_field(self, text: Str) -> List<Entry> {
   claim if @parse(text) returns number { is_just(result, number, text.char_list()) }
 
   // No entry has a number that the plans don't allow.
-  claim every entry in result { @allows(entry.outcome) }
+  claim every entry in result { @is_valid_outcome(entry.outcome) }
 
   fields.entries_of(self, text)
 }
@@ -200,7 +200,7 @@ pub fn Reader.parse_field(self, text: Str) -> List<Entry> {
 // allow it, the longest leading digits win, so a plan can carve its area codes out of another's.
 pub fn Reader.regions(self, number: Number) -> List<Text> {
   claim result == @plans.filter(plan => owns(@plans, plan, number)).map(plan => plan.region)
-  claim result.is_empty() == not is_allowed(@plans, number)
+  claim result.is_empty() == not is_in_any_plan(@plans, number)
 
   // The caller may have built the number, and put anything in it.
   if not is_digits(number.national) { return [] }
@@ -257,7 +257,7 @@ spec fn Reader.accepts(self, written: Written, number: Number) -> Bool {
 }
 
 // Whether it's a problem, or a number that's valid by one of the plans.
-internal spec fn Reader.allows(self, outcome: Outcome) -> Bool {
+internal spec fn Reader.is_valid_outcome(self, outcome: Outcome) -> Bool {
   if outcome is :number(number) {
     any plan in @plans {
       plan.country_code == number.country_code and is_valid(number.national.bytes, plan)
@@ -325,7 +325,7 @@ pub proof fn plain_text_is_read(reader: Reader, text: Str, number: Number) {
   require is_plain(text.char_list())
   require not has_break_among_digits(text.char_list()), not is_whole_decimal(text.char_list())
   require digits_of(text.char_list()) == number.country_code.bytes + number.national.bytes
-  require is_allowed(reader.plans, number) and number.extension is none
+  require is_in_any_plan(reader.plans, number) and number.extension is none
 
   claim reader.parse(text) == number
 

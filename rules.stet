@@ -116,8 +116,8 @@ pub spec fn can_be_area_code(code: [u8], plan: Plan) -> Bool {
   code.size > 0 and are_digits(code) and is_short(code, plan)
 }
 
-pub spec fn is_allowed(plans: [Plan], number: Number) -> Bool {
-  any plan in plans { allows(plan, number) }
+pub spec fn is_in_any_plan(plans: [Plan], number: Number) -> Bool {
+  any plan in plans { is_in_plan(plan, number) }
 }
 
 // Whether the digits are a correct way to dial a national number of this plan from home.
@@ -381,8 +381,8 @@ pub spec fn is_long(rest: [u8]?, plan: Plan) -> Bool {
 // Whether a plan allows a number, and no other that does has longer leading digits for it.
 pub spec fn owns(plans: [Plan], plan: Plan, number: Number) -> Bool {
   national = number.national.bytes
-  allows(plan, number) and every other in plans {
-    if allows(other, number) {
+  is_in_plan(plan, number) and every other in plans {
+    if is_in_plan(other, number) {
       every theirs in other.leading_digits {
         if theirs.bytes.is_prefix_of(national) {
           any ours in plan.leading_digits {
@@ -395,7 +395,7 @@ pub spec fn owns(plans: [Plan], plan: Plan, number: Number) -> Bool {
 }
 
 // A caller can put any text in a Number, and a plan's lengths count only digits.
-spec fn allows(plan: Plan, number: Number) -> Bool {
+spec fn is_in_plan(plan: Plan, number: Number) -> Bool {
   national = number.national.bytes
   plan.country_code == number.country_code and are_digits(national) and is_valid(national, plan)
 }
