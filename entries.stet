@@ -1,6 +1,6 @@
 // What a field is read as: an entry for each number in it, or for each try at one.
 
-import ./labels { skip_end, skip_start }
+import ./characters { skip_end, skip_start }
 import ./numbers { Number, Problem }
 import ./phone { Reader }
 import ./text_rules { digits_of, spaces_have_no_digits }

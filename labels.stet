@@ -1,9 +1,10 @@
 // The words, such as tel or work, that may stand at the start or the end of a field's piece.
 
 import unicode
+import ./characters { kind_of, skip_end, skip_start }
 import ./plans { PlanError }
 import ./text_rules { can_be_label }
-import ./written { kind_of, markers }
+import ./written { markers }
 
 // Each label as the caller spelled it, by a key that ignores case.
 internal type Labels { spellings: Map<Text, Text> }
@@ -87,17 +88,4 @@ fn can_follow_label(c: Char) -> Bool { is_blank(c) or c is '.' | ':' or kind_of(
 // White space or an invisible mark.
 fn is_blank(c: Char) -> Bool {
   c.is_space() or (kind_of(c) is :spacer and unicode.is_default_ignorable(c))
-}
-
-internal fn skip_start(chars: [Char], skips: fn(Char) -> Bool) -> [Char] {
-  from chars
-
-  chars[chars.find_where(c => not skips(c)) else chars.size..]
-}
-
-internal fn skip_end(chars: [Char], skips: fn(Char) -> Bool) -> [Char] {
-  from chars
-
-  last = chars.find_last_where(c => not skips(c)) else return chars[..0]
-  chars[..=last]
 }

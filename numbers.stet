@@ -1,5 +1,6 @@
 // The two outcomes of reading a phone number.
 
+import ./printing { printable }
 import ./text_rules { is_safe_to_print }
 
 // A number in canonical form, which is the same however it was written and wherever it was read.
@@ -57,24 +58,4 @@ Problem is Shown {
       :unclear_boundary => "it's unclear where one number ends and the next begins"
     })
   }
-}
-
-// Gives each character that's unsafe to print by its code.
-internal fn printable(message: Str) -> Text {
-  claim is_safe_to_print(result)
-
-  var chars = List<Char>()
-  for c in message.char_list() {
-    invariant every done in chars { not done.is_unsafe_to_print() }
-
-    if c.is_unsafe_to_print() { chars.append(code_of(c)) } else { chars.push(c) }
-  }
-
-  Text.from_chars(chars)
-}
-
-fn code_of(c: Char) -> List<Char> {
-  claim every shown in result { ' ' <= shown <= '~' }
-
-  "U+{Int(c).hex(4).upper_ascii()}".bytes.map(byte => Char(byte))
 }

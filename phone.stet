@@ -15,10 +15,9 @@ import ./labels { Labels }
 import ./numbers
 import ./plans { check, is_digits, leading_digits_start_numbers }
 import ./rules {
-  are_digits, are_searchable, are_sound, can_be_area_code, can_mean, has_no_repeats,
-  have_clear_codes, have_fault, is_in_any_plan, is_candidate, is_dialed, is_plainly_international,
-  is_real_choice, is_right_misfit, is_short, is_valid, lost_its_area_code, lost_its_plus,
-  lost_its_prefix, owns,
+  are_searchable, are_sound, can_be_area_code, can_mean, has_no_repeats, have_clear_codes,
+  have_fault, is_candidate, is_dialed, is_in_any_plan, is_plainly_international, is_real_choice,
+  is_right_misfit, is_short, is_valid, lost_its_area_code, lost_its_plus, lost_its_prefix, owns,
 }
 import ./text_rules {
   can_be_label, digits_of, has_break_among_digits, is_plain, is_plus, is_whole_decimal,

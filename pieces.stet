@@ -1,10 +1,11 @@
 // Cuts a field into the pieces that may each hold a number. Slashes are left for later.
 
-import ./labels { Labels, skip_end, skip_start }
+import ./characters { is_pause, is_slash, is_tab_or_line_break, kind_of, skip_end, skip_start }
+import ./labels { Labels }
 import ./phone { Reader }
-import ./slashes { is_slash, role_of_first_digits }
+import ./slashes { role_of_first_digits }
 import ./text_rules { digits_of }
-import ./written { can_close_extension, extension_in, is_pause, is_tab_or_line_break, kind_of }
+import ./written { can_close_extension, extension_in }
 
 // It's unclear if what's kept in it as an extension could as well start another number.
 internal data Piece { chars: [Char], is_unclear: Bool }

@@ -3,7 +3,8 @@
 part proofs/plans
 
 import json { Json }
-import ./numbers { Number, printable }
+import ./numbers { Number }
+import ./printing { printable }
 import ./rules { Digits, are_sound, have_fault, is_long, is_same_plan, is_short, is_valid }
 import ./text_rules { is_safe_to_print }
 

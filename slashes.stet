@@ -1,11 +1,10 @@
 // Works out which of a piece's slashes come between two numbers, and which are inside one.
 
+import ./characters { digits_in, is_slash, kind_of, skip_start }
 import ./entries { entry_of }
 import ./field_rules { has_slash }
-import ./labels { skip_start }
 import ./phone { Reader }
 import ./text_rules { digits_of }
-import ./written { digits_in, kind_of }
 
 // The ways to cut a piece at one or more slashes so that each part is read.
 internal type Cuts = no_way | one_way(List<[Char]>) | several_ways
@@ -170,8 +169,6 @@ fn part_of(piece: [Char], start: Size, end: Size) -> [Char] {
   if start == 0 { return piece[..end] }
   skip_start(piece[start..end], c => is_slash(c) or c.is_space())
 }
-
-internal fn is_slash(c: Char) -> Bool { c is '/' | '\u{ff0f}' }
 
 // Whether the positions go in order from the piece's start to its end.
 spec fn are_bounds(bounds: [Size], piece: [Char]) -> Bool {

@@ -3,13 +3,13 @@
 
 part proofs/written
 
-import unicode
+import ./characters { ascii_digit, digits_in, is_pause, is_tab_or_line_break, kind_of }
 import ./numbers { Problem }
 import ./text_rules {
   could_start_extension, digits_of, ends_cell, ends_in_brackets, has_break_among_digits,
   has_long_run_apart, has_no_late_plus, is_bracketed, is_break, is_close, is_digit, is_extension,
-  is_gap, is_in_main, is_in_marker, is_in_scheme, is_lead_in, is_open, is_open_at, is_plain,
-  is_plus, is_well_written, is_whole_decimal, leaves_each_bracket, main_part, word_of,
+  is_in_main, is_in_marker, is_in_scheme, is_lead_in, is_open, is_open_at, is_plain, is_plus,
+  is_well_written, is_whole_decimal, leaves_each_bracket, main_part, word_of,
 }
 
 pub data Written {
@@ -23,9 +23,6 @@ pub data Written {
 
 // Positions in `digits`, up to but not including `end`.
 pub data Span { start: Size, end: Size }
-
-// What a character means in the main part of a number.
-internal type Kind = digit | plus | open | close | spacer | other
 
 // The words that announce an extension.
 internal const markers: List<Text> = ["x", "ext", "extn", "extension", "#"]
@@ -218,8 +215,6 @@ fn leads_into_extension(chars: [Char]) -> Bool {
 
 internal fn can_close_extension(c: Char) -> Bool { c == '#' or kind_of(c) is :spacer | :close }
 
-internal fn is_pause(c: Char) -> Bool { c is ',' | ';' }
-
 // Address books export numbers as links, such as tel:+1-212-555-0123.
 fn without_scheme(text: Str) -> Str {
   spec chars = text.char_list()
@@ -256,17 +251,6 @@ fn has_plus(chars: [Char]) -> Bool fails Problem {
   true
 }
 
-internal fn digits_in(chars: [Char]) -> Text {
-  claim result.bytes == digits_of(chars)
-
-  var digits = ""
-  for c in chars {
-    if ascii_digit(c) is some(digit) { digits.push(digit) }
-  }
-
-  digits
-}
-
 // The digits after a tab or a line break may be another cell's, such as an extension or a second
 // number. Returns the first one that has digits on both sides.
 fn break_among_digits(chars: [Char]) -> Char? {
@@ -276,10 +260,6 @@ fn break_among_digits(chars: [Char]) -> Char? {
   first = try chars.find_where(c => kind_of(c) is :digit)
   last = try chars.find_last_where(c => kind_of(c) is :digit)
   chars[first..last].first_where(is_tab_or_line_break)
-}
-
-internal fn is_tab_or_line_break(c: Char) -> Bool {
-  c is '\t'..='\r' | '\u{85}' | '\u{2028}' | '\u{2029}'
 }
 
 // A spreadsheet that holds 1711234567 as a number may write it out as 1711234567.0.
@@ -347,37 +327,4 @@ fn bracketed_in(chars: [Char]) -> List<Span> {
   }
 
   spans
-}
-
-fn ascii_digit(c: Char) -> Ascii? { u8(0x30 + try unicode.digit_value(c)) }
-
-internal fn kind_of(c: Char) -> Kind {
-  claim (result is not :other) == is_in_main(c)
-  claim if could_start_extension(c) { result is :other }
-  claim (result is :plus) == is_plus(c)
-  claim (result is :digit) == is_digit(c)
-  claim (result is :spacer) == is_gap(c)
-  claim (result is :open) == is_open(c)
-  claim (result is :close) == is_close(c)
-
-  if ascii_digit(c) is not none { return :digit }
-  match c {
-    '+' | '＋' => :plus
-    '(' | '[' | '（' => :open
-    ')' | ']' | '）' => :close
-    else => if is_spacer(c) { :spacer } else { :other }
-  }
-}
-
-fn is_spacer(c: Char) -> Bool {
-  if Int(c) < 0x80 { return c is '-' | '.' | '/' or c.is_space() }
-
-  // Unicode calls these dashes, but they're the tilde of Japanese text, and may start an extension.
-  if c is '\u{301c}' | '\u{3030}' { return false }
-
-  // Text that's copied from a phone or a web page often has invisible marks and unusual dashes.
-  c is '·' | '−' | '．' | '\u{ff0f}' | 'ー'
-    or c.is_space()
-    or unicode.category(c) is :dash_punctuation
-    or unicode.is_default_ignorable(c)
 }

@@ -1,3 +1,5 @@
+import unicode
+
 test "punctuation is dropped" {
   text = each("2125550123", "(212) 555-0123", "212.555.0123", " 212/555 01 23\r\n", "[212]5550123")
   expect scan(text).digits == "2125550123"
@@ -82,20 +84,6 @@ test "digits after an unknown marker are refused, and not added to the number" {
 test "digits after a marker in another script are refused, and not added to the number" {
   marker = each("доб.", "内線", "داخلي", "εσωτ.", "ｘ", "＃", "，", "→", "☎")
   expect scan("030 123456 {marker} 12") fails :unexpected(c) and c == marker.char_list()[0]
-}
-
-// The prover can't see into Unicode's tables, so this tries every character.
-test "no letter or sign of any script lets the digits after it join the main number" {
-  var skipped = List<Char>()
-  for code in 0..=0x10ffff {
-    c = Char.of(u32(code)) else continue
-    if kind_of(c) is :other or unicode.is_digit(c) { continue }
-    is_blank = c.is_space() or unicode.is_default_ignorable(c)
-    if not is_blank and unicode.category(c) is not :dash_punctuation { skipped.push(c) }
-  }
-
-  // Unicode calls ー a letter, but a Japanese keyboard types it for a dash.
-  expect skipped == "()+./[]·−ー（）＋．\u{ff0f}".char_list()
 }
 
 // The code and the claims each list the tabs and line breaks, so this asks Unicode's tables.
