@@ -1,6 +1,7 @@
 // What a field is read as: an entry for each number in it, or for each try at one.
 
 import ./characters { skip_end, skip_start }
+import ./field_rules { is_valid_outcome }
 import ./numbers { Number, Problem }
 import ./phone { Reader }
 import ./text_rules { digits_of, spaces_have_no_digits }
@@ -29,7 +30,7 @@ internal fn Outcome.is_read(self) -> Bool { self is :number(_) | :problem(:ambig
 
 internal fn entry_of(reader: Reader, chars: [Char]) -> Entry {
   claim digits_of(result.text.char_list()) == digits_of(chars)
-  claim reader.is_valid_outcome(result.outcome)
+  claim is_valid_outcome(reader.plans, result.outcome)
 
   trimmed = trim(chars)
   labeled = reader.labels.set_aside(trimmed)
@@ -39,7 +40,7 @@ internal fn entry_of(reader: Reader, chars: [Char]) -> Entry {
 
 internal fn outcome_of(reader: Reader, text: Str) -> Outcome {
   claim if reader.parse(text) returns number { result == :number(number) }
-  claim reader.is_valid_outcome(result)
+  claim is_valid_outcome(reader.plans, result)
 
   number = reader.parse(text) catch problem { return :problem(problem) }
   :number(number)

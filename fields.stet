@@ -1,7 +1,7 @@
 // Reads a contact's whole phone field, by cutting it up and reading each part as a single number.
 
 import ./entries { Entry, entry_of, outcome_of }
-import ./field_rules { digits_of_entries, is_just }
+import ./field_rules { digits_of_entries, is_just, is_valid_outcome }
 import ./phone { Reader }
 import ./pieces { pieces_of }
 import ./slashes { cuts_of }
@@ -10,7 +10,7 @@ import ./text_rules { digits_of, spaces_have_no_digits }
 internal fn entries_of(reader: Reader, text: Str) -> List<Entry> {
   claim digits_of_entries(result) == digits_of(text.char_list())
   claim if reader.parse(text) returns number { is_just(result, number, text.char_list()) }
-  claim every entry in result { reader.is_valid_outcome(entry.outcome) }
+  claim every entry in result { is_valid_outcome(reader.plans, entry.outcome) }
 
   field = text.char_list()
 
@@ -50,8 +50,8 @@ fn settle_slashes(reader: Reader, piece: [Char], take uncut: Entry) -> List<Entr
   }
 
   claim if uncut.outcome is :number(number) { is_just(result, number, piece) }
-  claim if reader.is_valid_outcome(uncut.outcome) {
-    every entry in result { reader.is_valid_outcome(entry.outcome) }
+  claim if is_valid_outcome(reader.plans, uncut.outcome) {
+    every entry in result { is_valid_outcome(reader.plans, entry.outcome) }
   }
 
   match cuts_of(reader, piece) {
@@ -63,7 +63,7 @@ fn settle_slashes(reader: Reader, piece: [Char], take uncut: Entry) -> List<Entr
 
 fn entries_of_parts(reader: Reader, parts: [[Char]]) -> List<Entry> {
   claim digits_of_entries(result) == parts.flat_map(part => digits_of(part))
-  claim every entry in result { reader.is_valid_outcome(entry.outcome) }
+  claim every entry in result { is_valid_outcome(reader.plans, entry.outcome) }
 
   parts.map(part => entry_of(reader, part))
 }

@@ -7,17 +7,17 @@ must not panic
 
 part proofs/phone
 
-import ./dialing
 import ./entries
-import ./field_rules { digits_of_entries, is_just }
+import ./field_rules { digits_of_entries, is_just, is_valid_outcome }
 import ./fields
 import ./labels { Labels }
+import ./local_numbers { resolve_with_local }
 import ./numbers
 import ./plans { check, is_digits, leading_digits_start_numbers }
 import ./rules {
-  are_searchable, are_sound, can_be_area_code, can_mean, has_no_repeats, have_clear_codes,
-  have_fault, is_candidate, is_dialed, is_in_any_plan, is_plainly_international, is_real_choice,
-  is_right_misfit, is_short, is_valid, lost_its_area_code, lost_its_plus, lost_its_prefix, owns,
+  are_searchable, are_sound, can_be_area_code, can_mean, have_clear_codes, have_fault, is_candidate,
+  is_dialed, is_in_any_plan, is_plainly_international, is_real_choice, is_right_misfit, is_short,
+  is_valid, lost_its_area_code, lost_its_plus, lost_its_prefix, owns,
 }
 import ./text_rules {
   can_be_label, digits_of, has_break_among_digits, is_plain, is_plus, is_whole_decimal,
@@ -33,9 +33,9 @@ pub type Outcome = entries.Outcome
 
 // Reads the numbers that people write in one home region.
 pub type Reader {
-  plans: List<Plan>,
-  home: Plan,
-  area_code: Text?,
+  internal readonly plans: List<Plan>,
+  internal readonly home: Plan,
+  internal readonly area_code: Text?,
   internal readonly labels: Labels,
 }
   claim have_clear_codes(@plans) and are_searchable(@plans) and @plans.has(@home)
@@ -145,37 +145,7 @@ pub fn Reader.parse(self, text: Str) -> Number fails Problem {
     is_right_misfit(written, @home, @plans, problem)
   }
 
-  @resolve(scan(text))
-}
-
-// Adds any local reading to those that take the number to be written in full.
-fn Reader.resolve(self, written: Written) -> Number fails Problem {
-  local = @local_reading(written) else return dialing.resolve(written, @plans, @home)
-
-  // Nothing in the text says whether its area code was left off, so neither reading wins.
-  in_full = dialing.resolve(written, @plans, @home) catch problem {
-    :ambiguous(choices) = problem else return local
-
-    // The local reading is a new choice, since it alone has more digits than were written.
-    prove every number in choices { number.national.size <= written.digits.size }
-    prove not choices.has(local)
-    prove has_no_repeats(choices + [local])
-    fail :ambiguous(choices + [local])
-  }
-
-  fail :ambiguous([in_full, local])
-}
-
-// The number that's meant if the home's area code was left off, where that's possible.
-fn Reader.local_reading(self, written: Written) -> Number? {
-  claim every number: Number { (result == number) == @is_local(written, number) }
-
-  area_code = try @area_code
-  if written.has_plus or written.digits.is_empty() or @has_prefix(written.digits) { return none }
-
-  national = area_code + written.digits
-  if not @home.allows(national) { return none }
-  Number { country_code: @home.country_code, national, extension: written.extension }
+  resolve_with_local(self, scan(text))
 }
 
 // Reads a contact's whole phone field, and returns its entries in the order written. Each has a
@@ -190,7 +160,7 @@ pub fn Reader.parse_field(self, text: Str) -> List<Entry> {
   claim if @parse(text) returns number { is_just(result, number, text.char_list()) }
 
   // No entry has a number that the plans don't allow.
-  claim every entry in result { @is_valid_outcome(entry.outcome) }
+  claim every entry in result { is_valid_outcome(@plans, entry.outcome) }
 
   fields.entries_of(self, text)
 }
@@ -224,44 +194,14 @@ pub fn Reader.regions(self, number: Number) -> List<Text> {
   regions
 }
 
-// Whether it's more digits than any number has, even with every prefix in front of it.
-internal fn Reader.is_too_many(self, digit_count: Size) -> Bool {
-  claim every written: Written {
-    every number: Number {
-      if result and written.digits.size >= digit_count { not @accepts(written, number) }
-    }
-  }
-
-  after_home_prefix = digit_count - max(@home.exit_prefix.size, @home.domestic_prefix.size)
-  @plans.all(plan => {
-    national_size = after_home_prefix - plan.country_code.size - plan.domestic_prefix.size
-    plan.lengths.all(length => national_size > length)
-  })
-}
-
-// Whether the digits start with one of the home's prefixes.
-internal fn Reader.has_prefix(self, digits: Str) -> Bool {
-  @home.is_exit(digits)
-    or (not @home.domestic_prefix.is_empty() and digits.starts_with(@home.domestic_prefix))
-}
-
 // Whether the number is the local reading of what's written.
-spec fn Reader.is_local(self, written: Written, number: Number) -> Bool {
+internal spec fn Reader.is_local(self, written: Written, number: Number) -> Bool {
   lost_its_area_code(written, @home, @area_code, number)
 }
 
 // Whether the number is valid, and is written in full or as a local number.
-spec fn Reader.accepts(self, written: Written, number: Number) -> Bool {
+internal spec fn Reader.accepts(self, written: Written, number: Number) -> Bool {
   can_mean(written, @home, @plans, number) or @is_local(written, number)
-}
-
-// Whether it's a problem, or a number that's valid by one of the plans.
-internal spec fn Reader.is_valid_outcome(self, outcome: Outcome) -> Bool {
-  if outcome is :number(number) {
-    any plan in @plans {
-      plan.country_code == number.country_code and is_valid(number.national.bytes, plan)
-    }
-  }
 }
 
 // Two correct spellings of a number give equal values, even to readers with different homes.

@@ -149,6 +149,11 @@ internal fn Plan.is_exit(self, digits: Str) -> Bool {
   not @exit_prefix.is_empty() and digits.starts_with(@exit_prefix)
 }
 
+// Whether the digits start with either of this region's prefixes.
+internal fn Plan.is_prefixed(self, digits: Str) -> Bool {
+  @is_exit(digits) or (not @domestic_prefix.is_empty() and digits.starts_with(@domestic_prefix))
+}
+
 // Fails with the first fault in the plans, if they have one.
 internal fn check(plans: [Plan]) fails PlanError {
   claim succeeds == are_sound(plans)

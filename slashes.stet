@@ -3,8 +3,10 @@
 import ./characters { digits_in, is_slash, kind_of, skip_start }
 import ./entries { entry_of }
 import ./field_rules { has_slash }
+import ./numbers { Number }
 import ./phone { Reader }
 import ./text_rules { digits_of }
+import ./written { Written }
 
 // The ways to cut a piece at one or more slashes so that each part is read.
 internal type Cuts = no_way | one_way(List<[Char]>) | several_ways
@@ -100,7 +102,7 @@ fn starts_with_number(reader: Reader, chars: [Char], past: Int) -> Bool {
 // A plus sign counts as a prefix.
 fn starts_with_prefix(reader: Reader, chars: [Char]) -> Bool {
   first = chars.first_where(c => kind_of(c) is :plus | :digit) else return false
-  kind_of(first) is :plus or reader.has_prefix(digits_in(chars))
+  kind_of(first) is :plus or reader.home.is_prefixed(digits_in(chars))
 }
 
 fn is_read(reader: Reader, part: [Char]) -> Bool { entry_of(reader, part).outcome.is_read() }
@@ -154,11 +156,27 @@ fn farthest_end(reader: Reader, piece: [Char], bounds: [Size], start: Size) -> S
     invariant 0 <= digit_count <= bounds[end]
 
     more = piece[bounds[end]..bounds[end + 1]].count(c => kind_of(c) is :digit)
-    if more > 0 and reader.is_too_many(digit_count) { return end }
+    if more > 0 and is_too_many(reader, digit_count) { return end }
     digit_count += more
   }
 
   bounds.size - 1
+}
+
+// Whether it's more digits than any number has, even with every prefix in front of it.
+fn is_too_many(reader: Reader, digit_count: Size) -> Bool {
+  claim every written: Written {
+    every number: Number {
+      if result and written.digits.size >= digit_count { not reader.accepts(written, number) }
+    }
+  }
+
+  home = reader.home
+  after_home_prefix = digit_count - max(home.exit_prefix.size, home.domestic_prefix.size)
+  reader.plans.all(plan => {
+    national_size = after_home_prefix - plan.country_code.size - plan.domestic_prefix.size
+    plan.lengths.all(length => national_size > length)
+  })
 }
 
 // The text between two bounds, without the slashes that it was cut at.
