@@ -2,9 +2,9 @@
 
 import unicode
 import ./characters { kind_of, skip_end, skip_start }
+import ./extensions { markers }
 import ./plans { PlanError }
 import ./text_rules { can_be_label }
-import ./written { markers }
 
 // Each label as the caller spelled it, by a key that ignores case.
 internal type Labels { spellings: Map<Text, Text> }

@@ -1,11 +1,11 @@
 // Cuts a field into the pieces that may each hold a number. Slashes are left for later.
 
 import ./characters { is_pause, is_slash, is_tab_or_line_break, kind_of, skip_end, skip_start }
+import ./extensions { can_close_extension, extension_in }
 import ./labels { Labels }
 import ./phone { Reader }
 import ./slashes { role_of_first_digits }
 import ./text_rules { digits_of }
-import ./written { can_close_extension, extension_in }
 
 // It's unclear if what's kept in it as an extension could as well start another number.
 internal data Piece { chars: [Char], is_unclear: Bool }
@@ -153,8 +153,11 @@ fn is_whole_extension(tail: [Char], end: Size, labels: Labels) -> Bool {
     stop += 1
   }
 
-  extension = labels.at_end(tail[..stop]).rest
-  if extension.is_empty() { return false }
-  _ = extension_in(extension) catch _ { return false }
-  true
+  unlabeled = labels.at_end(tail[..stop]).rest
+  if unlabeled.is_empty() { return false }
+  extension = extension_in(unlabeled) catch _ { return false }
+
+  // A long run after one pause is cut off as the next number. After a marker it could be either,
+  // so it stays in the piece, which `parse` then refuses.
+  not (extension.may_be_next_number() and extension.lead_in is :one_pause)
 }

@@ -25,6 +25,7 @@ pub spec fn is_well_written(chars: [Char]) -> Bool {
     and not is_whole_decimal(main)
     and not ends_in_brackets(main)
     and (main.size == chars.size or is_extension(chars[main.size..]))
+    and not has_long_run_after_pause(chars[main.size..])
     and not has_long_run_apart(chars[main.size..])
 }
 
@@ -56,15 +57,17 @@ pub spec fn is_whole_decimal(chars: [Char]) -> Bool {
   }
 }
 
-// A lead-in, one run of digits, and perhaps some closing punctuation. After a single comma or
-// semicolon, more than six digits need a closing #.
+// A lead-in, one run of digits, and perhaps some closing punctuation.
 pub spec fn is_extension(chars: [Char]) -> Bool {
   start = chars.find_where(is_digit) else return false
   rest = chars[start..]
   end = rest.find_where(c => not is_digit(c)) else rest.size
-  is_lead_in(chars[..start])
-    and (if start == 1 and chars[0] is ',' | ';' { end <= 6 or rest[end..].has('#') })
-    and every c in rest[end..] { c == '#' or is_gap(c) or is_close(c) }
+  is_lead_in(chars[..start]) and every c in rest[end..] { c == '#' or is_gap(c) or is_close(c) }
+}
+
+// Whether an extension has more than six digits straight after one pause, with no # to close them.
+pub spec fn has_long_run_after_pause(chars: [Char]) -> Bool {
+  digits_of(chars).size > 6 and chars[0] is ',' | ';' and is_digit(chars[1]) and not chars.has('#')
 }
 
 // Whether an extension has more than six digits, and a cell ends between its marker and them, with
@@ -75,6 +78,13 @@ pub spec fn has_long_run_apart(chars: [Char]) -> Bool {
       and chars[..at].any(is_in_marker)
       and chars[at..].any(is_digit)
       and not chars[at..].any(is_in_marker)
+  }
+}
+
+// Whether a cell ends after a lead-in's marker.
+pub spec fn ends_cell_after_marker(chars: [Char]) -> Bool {
+  any at, c in chars {
+    ends_cell(c) and chars[..at].any(is_in_marker) and not chars[at..].any(is_in_marker)
   }
 }
 

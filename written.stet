@@ -3,13 +3,14 @@
 
 part proofs/written
 
-import ./characters { ascii_digit, digits_in, is_pause, is_tab_or_line_break, kind_of }
+import ./characters { ascii_digit, digits_in, is_tab_or_line_break, kind_of }
+import ./extensions { extension_in }
 import ./numbers { Problem }
 import ./text_rules {
   could_start_extension, digits_of, ends_cell, ends_in_brackets, has_break_among_digits,
-  has_long_run_apart, has_no_late_plus, is_bracketed, is_break, is_close, is_digit, is_extension,
-  is_in_main, is_in_marker, is_in_scheme, is_lead_in, is_open, is_open_at, is_plain, is_plus,
-  is_well_written, is_whole_decimal, leaves_each_bracket, main_part, word_of,
+  has_no_late_plus, is_bracketed, is_break, is_close, is_digit, is_in_main, is_in_marker,
+  is_in_scheme, is_open, is_open_at, is_plain, is_plus, is_well_written, is_whole_decimal,
+  leaves_each_bracket, main_part,
 }
 
 pub data Written {
@@ -23,13 +24,6 @@ pub data Written {
 
 // Positions in `digits`, up to but not including `end`.
 pub data Span { start: Size, end: Size }
-
-// The words that announce an extension.
-internal const markers: List<Text> = ["x", "ext", "extn", "extension", "#"]
-
-// More digits than this may be the next number in a list, unless something marks them as an
-// extension.
-const longest_unmarked_extension = 6
 
 pub fn scan(text: Str) -> Written fails Problem {
   spec all = without_scheme(text).char_list()
@@ -132,88 +126,20 @@ pub fn scan(text: Str) -> Written fails Problem {
   proof decimal_has_no_break(main)
   if break_among_digits(main) is some(c) { fail :unexpected(c) }
   if has_zero_fraction(main) { fail :unexpected('.') }
-  written = Written {
-    has_plus: has_plus(main),
-    digits: digits_in(main),
-    bracketed: bracketed_in(main),
-    extension: if end < chars.size { extension_in(chars[end..]) } else { none },
+  plus = has_plus(main)
+  var extension: Text? = none
+  if end < chars.size {
+    found = extension_in(chars[end..])
+    if found.may_be_next_number() { fail :unclear_extension }
+    extension = found.digits
   }
 
   // In 030 123456 (12) or 030 123456 (12,13), the 12 may well be an extension.
   if is_last_digit_in_brackets(main) { fail :unclear_extension }
-  if may_be_next_cell(chars[end..]) { fail :unclear_extension }
   proof each_bracket_is_left(main)
   proof digits_stay_on_one_side(all)
-  written
+  Written { has_plus: plus, digits: digits_in(main), bracketed: bracketed_in(main), extension }
 }
-
-// Reads all that follows the main part, which has to be a lead-in and then one run of digits.
-internal fn extension_in(tail: [Char]) -> Text fails Problem {
-  require not tail.is_empty()
-  claim succeeds == is_extension(tail)
-  claim if fails problem {
-    problem is :unclear_extension or problem == :unexpected(tail[0])
-  }
-
-  claim if succeeds { result.size > 0 and result.bytes == digits_of(tail) }
-  claim if succeeds {
-    every c in tail { not is_plus(c) }
-  }
-
-  start = tail.find_where(c => kind_of(c) is :digit) else tail.size
-  if not leads_into_extension(tail[..start]) { fail :unexpected(tail[0]) }
-
-  // More digits after a gap may be another extension, or a second number.
-  rest = tail[start..]
-  end = rest.find_where(c => kind_of(c) is not :digit) else rest.size
-  if end == 0 or not rest[end..].all(can_close_extension) { fail :unclear_extension }
-
-  // A marker, a second pause or a closing # shows that a long run isn't a second number.
-  is_marked = start > 1 or not is_pause(tail[0]) or rest[end..].has('#')
-  if end > longest_unmarked_extension and not is_marked { fail :unclear_extension }
-
-  digits_in(rest)
-}
-
-// In 2125550123,x,9175550199, the x may tick a column, and the digits be the next number. This
-// isn't part of `extension_in`, since a field has to keep such digits in the entry that's refused.
-fn may_be_next_cell(tail: [Char]) -> Bool {
-  claim result == has_long_run_apart(tail)
-
-  // Where a # closes the digits, it's the one that's found, and no digits follow it.
-  marker_end = tail.find_last_where(c => c.lower_ascii() is 'a'..='z' | '#') else return false
-  last_digit = tail.find_last_where(c => kind_of(c) is :digit) else return false
-  marker_end < last_digit
-    and tail[marker_end..last_digit].any(c => is_pause(c) or is_tab_or_line_break(c))
-    and digits_in(tail).size > longest_unmarked_extension
-}
-
-// An extension's lead-in is all that comes before its digits. It's pauses alone, or a marker and
-// any punctuation.
-fn leads_into_extension(chars: [Char]) -> Bool {
-  claim result == is_lead_in(chars)
-  claim if result {
-    every c in chars { not is_plus(c) }
-  }
-
-  // A phone dials the digits after a pause. With a space, the comma is more likely part of a list.
-  if chars.all(is_pause) { return true }
-
-  var word = ""
-  for at, c in chars {
-    invariant word.bytes == word_of(chars[..at])
-    invariant if any done in chars[..at] { is_plus(done) } {
-      any byte in word.bytes { byte == '+' or byte >= 0x80 }
-    }
-
-    is_filler = is_pause(c) or c is ':' | '=' or kind_of(c) is :spacer | :open | :close
-    if not is_filler { word.push_char(c.lower_ascii()) }
-  }
-
-  markers.has(word)
-}
-
-internal fn can_close_extension(c: Char) -> Bool { c == '#' or kind_of(c) is :spacer | :close }
 
 // Address books export numbers as links, such as tel:+1-212-555-0123.
 fn without_scheme(text: Str) -> Str {
