@@ -10,12 +10,14 @@ internal type Kind = digit | plus | open | close | spacer | other
 
 internal fn kind_of(c: Char) -> Kind {
   claim (result is not :other) == is_in_main(c)
-  claim if could_start_extension(c) { result is :other }
   claim (result is :plus) == is_plus(c)
   claim (result is :digit) == is_digit(c)
   claim (result is :spacer) == is_gap(c)
   claim (result is :open) == is_open(c)
   claim (result is :close) == is_close(c)
+
+  // Cross-check of `is_in_main`: whatever might start an extension ends the main number.
+  claim if could_start_extension(c) { result is :other }
 
   if ascii_digit(c) is not none { return :digit }
   match c {

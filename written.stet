@@ -7,10 +7,9 @@ import ./characters { ascii_digit, digits_in, is_tab_or_line_break, kind_of }
 import ./extensions { extension_in }
 import ./numbers { Problem }
 import ./text_rules {
-  could_start_extension, digits_of, ends_cell, ends_in_brackets, has_break_among_digits,
-  has_no_late_plus, is_bracketed, is_break, is_close, is_digit, is_in_main, is_in_marker,
-  is_in_scheme, is_open, is_open_at, is_plain, is_plus, is_well_written, is_whole_decimal,
-  leaves_each_bracket, main_part,
+  digits_of, ends_cell, ends_in_brackets, has_break_among_digits, has_no_late_plus, is_bracketed,
+  is_break, is_close, is_digit, is_in_main, is_in_marker, is_in_scheme, is_open, is_open_at,
+  is_plain, is_plus, is_well_written, is_whole_decimal, leaves_each_bracket, main_part,
 }
 
 pub data Written {
@@ -25,15 +24,20 @@ pub data Written {
 // Positions in `digits`, up to but not including `end`.
 pub data Span { start: Size, end: Size }
 
+// The claims are grouped by rule. Most say what the result is, by the definitions in
+// text_rules.stet. A cross-check says in other words what must never happen, so that it catches a
+// slip that's in both a definition and the code.
 pub fn scan(text: Str) -> Written fails Problem {
   spec all = without_scheme(text).char_list()
 
-  // Just the text that's well written is accepted, and a refusal blames a character that's there.
+  // Refusals: just the text that's well written is accepted, and a refusal blames a character
+  // that's there.
   claim succeeds == is_well_written(all)
   claim if fails problem { problem is :unexpected(_) | :unclear_extension }
   claim if fails :unexpected(c) { all.has(c) }
 
-  // Every digit ends up in the main part or the extension, once and in order.
+  // Digits: each one ends up in the main number or the extension, once and in order. The main
+  // number has those of the main part, and there's an extension just if something follows that.
   claim if succeeds {
     if result.extension is some(extension) {
       extension.size > 0 and result.digits.bytes + extension.bytes == digits_of(text.char_list())
@@ -42,27 +46,23 @@ pub fn scan(text: Str) -> Written fails Problem {
     }
   }
 
-  // The main number has all the digits before a lead-in, and without one there's no extension.
   claim if succeeds {
     result.digits.bytes == digits_of(main_part(all))
       and (result.extension is none) == (main_part(all) == all)
   }
 
-  // The main part has no digit from after a lead-in.
-  claim if succeeds {
-    every at, c in all {
-      if could_start_extension(c) { result.digits.size <= digits_of(all[..at]).size }
-    }
-  }
-
-  // Nor from after any other word or sign, in any script.
+  // Cross-check of `main_part`: the main number has no digit from after a marker, a pause or any
+  // other word or sign, in any script.
   claim if succeeds {
     every at, c in all {
       if not is_in_main(c) { result.digits.size <= digits_of(all[..at]).size }
     }
   }
 
-  // The main number's digits are all on one side of each tab or line break.
+  // Tabs and line breaks: one among the main number's digits is blamed.
+  claim if has_break_among_digits(main_part(all)) { fails :unexpected(c) and is_break(c) }
+
+  // Cross-check of `has_break_among_digits`: the main number is all on one side of each.
   claim if succeeds {
     every at, c in all {
       digits_before = digits_of(all[..at]).size
@@ -70,13 +70,11 @@ pub fn scan(text: Str) -> Written fails Problem {
     }
   }
 
-  claim if has_break_among_digits(main_part(all)) { fails :unexpected(c) and is_break(c) }
-
-  // A spreadsheet's .0 never adds a digit.
+  // A spreadsheet's decimal: its full stop is blamed, so its .0 never adds a digit.
   claim if is_whole_decimal(main_part(all)) { fails :unexpected('.') }
 
-  // Where a comma or a semicolon joins digits as in a list, a long second number is never lost in
-  // the extension.
+  // The six-digit rule is part of `is_well_written`. Cross-check of `has_long_run_after_pause`:
+  // where a pause joins digits as in a list, a long second number is never lost in the extension.
   claim if succeeds and result.extension is some(extension) and not all.has('#') {
     every at in 1..all.size - 1 {
       if is_digit(all[at - 1]) and all[at] is ',' | ';' and is_digit(all[at + 1]) {
@@ -85,7 +83,7 @@ pub fn scan(text: Str) -> Written fails Problem {
     }
   }
 
-  // Nor is one that's in a later cell or line than the marker.
+  // Cross-check of `has_long_run_apart`: nor is one that's in a later cell or line than the marker.
   claim if succeeds and result.extension is some(extension) and extension.size > 6 {
     every at, c in all {
       if ends_cell(c) and all[..at].any(is_in_marker) and all[at..].any(is_digit) {
@@ -94,26 +92,29 @@ pub fn scan(text: Str) -> Written fails Problem {
     }
   }
 
-  // A plus sign is never missed or made up, and no digit comes before one.
+  // Plus signs: one is never missed or made up.
   claim if succeeds {
     result.has_plus == any c in text.char_list() { is_plus(c) }
   }
 
+  // Cross-check of `has_no_late_plus`: no digit comes before one, even in an extension.
   claim if succeeds {
     every at, c in all {
       if is_plus(c) { digits_of(all[..at]).size == 0 }
     }
   }
 
-  // The bracketed groups are those of the text.
+  // Brackets: the bracketed groups are those of the text, and digits in brackets at the end never
+  // join the main number, however the brackets close.
   claim if succeeds {
     every span: Span {
       result.bracketed.has(span) == is_bracketed(main_part(all), span)
     }
   }
 
-  // Digits in brackets at the end never join the main number, however the brackets close.
   claim if succeeds { not ends_in_brackets(main_part(all)) }
+
+  // Cross-check of `ends_in_brackets`: a bracket that opens among the digits closes among them.
   claim if succeeds { leaves_each_bracket(main_part(all)) }
 
   // The main part ends at anything unfamiliar, so even a marker that isn't known here keeps an
