@@ -63,6 +63,13 @@ internal fn digits_in(chars: [Char]) -> Text {
   digits
 }
 
+// Returns the position of the first character from `start` on that isn't skipped, or else the end.
+internal fn skip_from(chars: [Char], start: Size, skips: fn(Char) -> Bool) -> Size {
+  require start <= chars.size
+
+  start + (chars[start..].find_where(c => not skips(c)) else return chars.size)
+}
+
 internal fn skip_start(chars: [Char], skips: fn(Char) -> Bool) -> [Char] {
   from chars
 

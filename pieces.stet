@@ -1,21 +1,19 @@
-// Cuts a field into the pieces that may each hold a number. Slashes are left for later.
+// Cuts a field into the pieces that may each hold a number. Slashes are left for later. Every
+// position here is one in the whole field.
 
-import ./characters { is_pause, is_slash, is_tab_or_line_break, kind_of, skip_end, skip_start }
+import ./characters { is_pause, is_slash, is_tab_or_line_break, kind_of, skip_end, skip_from }
 import ./extensions { can_close_extension, extension_in }
 import ./labels { Labels }
 import ./phone { Reader }
-import ./slashes { role_of_first_digits }
-import ./text_rules { digits_of }
+import ./slashes { Role, role_of_first_digits }
+import ./text_rules { digits_of, is_digit }
 
 // It's unclear if what's kept in it as an extension could as well start another number.
 internal data Piece { chars: [Char], is_unclear: Bool }
 
-// `size` counts from the end of the number, or of the extension before, to the last digit or #.
-type Extension { size: Size, is_unclear: Bool }
-
-// Where an extension is in the text after a digit. It's marked if it has a word such as ext, or a #
-// on either side, and then it can't be an area code.
-type Spelling { digits_start: Size, size: Size, is_marked: Bool }
+// Where something that's spelled like an extension is. It ends after its digits, or after the #
+// that closes them.
+internal data ExtensionSpan { digits_start: Size, end: Size, has_marker: Bool, is_closed: Bool }
 
 // Some of the pieces may be blank.
 internal fn pieces_of(reader: Reader, field: [Char]) -> List<Piece> {
@@ -26,20 +24,26 @@ internal fn pieces_of(reader: Reader, field: [Char]) -> List<Piece> {
   while at < field.size {
     invariant pieces.flat_map(piece => digits_of(piece.chars)) == digits_of(field[..start])
 
-    if cut_size(field, at) is some(size) {
+    if is_cut(field, at) {
       pieces.push(Piece { chars: field[start..at], is_unclear })
-      at += size
+      at += 1
       start = at
       is_unclear = false
-    } else if kind_of(field[at]) is :digit
-        and extension_after(reader, field[at + 1..]) is some(extension) {
-      at += 1 + extension.size
-      if extension.is_unclear { is_unclear = true }
+    } else if kind_of(field[at]) is :digit {
+      at = skip_from(field, at + 1, c => kind_of(c) is :digit)
 
-      // A dial string may go on with a PIN. It stays in the piece, which `parse` then refuses.
-      while run_after(reader, field[at..]) is some(run) {
-        at += run.size
-        if run.is_unclear { is_unclear = true }
+      // Nothing cuts inside an extension, even a bad number's, or it could pass for another number.
+      // Any PINs after it stay in the piece too, which `parse` then refuses.
+      var next = extension_at(field, at, reader.labels)
+      while next is some(span) {
+        match role_of(reader, field, span) {
+          :extension => {}
+          :unclear => is_unclear = true
+          :next_number => break
+        }
+
+        at = span.end
+        next = pin_at(field, at, reader.labels)
       }
     } else {
       at += 1
@@ -50,114 +54,122 @@ internal fn pieces_of(reader: Reader, field: [Char]) -> List<Piece> {
   pieces
 }
 
-// The number of characters in the sign or the word that cuts here, if one does.
-fn cut_size(field: [Char], at: Size) -> Size? {
+// Whether the character is a sign that cuts, or either letter of an `or` that does. It's inline
+// because it runs for every character of a field.
+inline fn is_cut(field: [Char], at: Size) -> Bool {
   require at < field.size
-  claim if result is some(size) {
-    0 < size <= field.size - at and digits_of(field[at..at + size]).size == 0
-  }
+  claim if result { not is_digit(field[at]) }
 
-  c = field[at]
-  if is_pause(c) or c == '|' or is_tab_or_line_break(c) { return 1 }
-  [before, 'o' | 'O', 'r' | 'R', after] = try field.slice(at - 1, at + 3) else return none
-  if before.is_space() and after.is_space() { 2 } else { none }
-}
-
-// Returns the extension that the text after a digit starts with, if any. The number itself isn't
-// looked at, so even a bad one's extension never passes for another number.
-fn extension_after(reader: Reader, chars: [Char]) -> Extension? {
-  claim if result is some(extension) { extension.size <= chars.size }
-
-  Spelling { digits_start, size, is_marked } = try spelling_after(chars, reader.labels)
-  if is_marked { return Extension { size, is_unclear: false } }
-
-  match role_of_first_digits(reader, up_to_cut(chars[digits_start..], reader.labels)) {
-    :extension => Extension { size, is_unclear: false }
-    :unclear => Extension { size, is_unclear: true }
-    :next_number => none
+  match field[at] {
+    'o' | 'O' => is_spaced_or(field, at)
+    'r' | 'R' => is_spaced_or(field, at - 1)
+    c => is_pause(c) or c == '|' or is_tab_or_line_break(c)
   }
 }
 
-// Returns the next pauses and digits after an extension, if they'd be one after a main number.
-fn run_after(reader: Reader, chars: [Char]) -> Extension? {
-  claim if result is some(run) { 0 < run.size <= chars.size }
+fn is_spaced_or(field: [Char], start: Int) -> Bool {
+  require -1 <= start < field.size
 
-  to_digits = chars[..try chars.find_where(c => kind_of(c) is :digit)]
-  to_pauses = skip_end(to_digits, is_pause)
-  if to_pauses.size == to_digits.size or has_word_after_cut(to_digits) { return none }
-
-  run = try extension_after(reader, chars[to_pauses.size..])
-  Extension { ..run, size: to_pauses.size + run.size }
+  field.slice(start - 1, start + 3) is some([before, 'o' | 'O', 'r' | 'R', after])
+    and before.is_space()
+    and after.is_space()
 }
 
-// Such a word starts another entry. A lone # doesn't, since a dial string may have one.
-fn has_word_after_cut(chars: [Char]) -> Bool {
-  var at = 0, is_cut = false
-  while at < chars.size {
-    if cut_size(chars, at) is some(size) {
-      is_cut = true
-      at += size
-    } else if is_cut and kind_of(chars[at]) is :other and chars[at] != '#' {
-      return true
-    } else {
-      at += 1
+// Returns the position of the first cut from `start` on, or else the field's end.
+internal fn next_cut(field: [Char], start: Size) -> Size {
+  require start <= field.size
+
+  next_cut_or(field, start, _ => false)
+}
+
+// Like `next_cut`, but it also stops at any character that passes the test.
+fn next_cut_or(field: [Char], start: Size, is_stop: fn(Char) -> Bool) -> Size {
+  require start <= field.size
+  claim start <= result <= field.size
+
+  for at in start..field.size {
+    if is_cut(field, at) or is_stop(field[at]) { return at }
+  }
+
+  field.size
+}
+
+// Returns what's spelled like an extension from `start` on, whatever the plans make of it.
+internal fn extension_at(field: [Char], start: Size, labels: Labels) -> ExtensionSpan? {
+  require start <= field.size
+  claim if result is some(span) { start < span.digits_start <= span.end <= field.size }
+
+  lead_in = skip_from(field, start, c => kind_of(c) is :spacer | :open | :close)
+  if kind_of(try field.get(lead_in)) is not :other { return none }
+
+  digits_start = skip_from(field, lead_in, c => kind_of(c) is not :digit)
+  digits_end = skip_from(field, digits_start, c => kind_of(c) is :digit)
+  has_marker = not field[lead_in..digits_start].all(is_pause)
+
+  // A # on the next line may close this extension, or belong to what follows it.
+  closing = field[digits_end..skip_from(field, digits_end, can_close_extension)]
+  if closing.find_last_where(c => c == '#') is some(hash) {
+    end = digits_end + hash + 1
+    if is_whole_extension(field, lead_in, end, labels) {
+      return ExtensionSpan { digits_start, end, has_marker, is_closed: true }
     }
   }
 
-  false
+  if not is_whole_extension(field, lead_in, digits_end, labels) { return none }
+  ExtensionSpan { digits_start, end: digits_end, has_marker, is_closed: false }
 }
 
-// Returns what's spelled like an extension after a digit, whatever the plans make of it.
-fn spelling_after(chars: [Char], labels: Labels) -> Spelling? {
-  claim if result is some(it) { it.digits_start <= it.size <= chars.size }
+// Whether the text from `start` is an extension and perhaps some labels, up to the first cut or
+// slash from `end` on.
+fn is_whole_extension(field: [Char], start: Size, end: Size, labels: Labels) -> Bool {
+  require start <= end <= field.size
 
-  tail = skip_start(chars, c => kind_of(c) is :spacer | :open | :close)
-  if kind_of(try tail.first()) is not :other { return none }
+  stop = next_cut_or(field, end, c => is_slash(c) or kind_of(c) is :digit)
+  if field.get(stop) is some(c) and kind_of(c) is :digit { return false }
 
-  from_digits = skip_start(tail, c => kind_of(c) is not :digit)
-  digits_end = tail.size - skip_start(from_digits, c => kind_of(c) is :digit).size
-  closing_end = tail.size - skip_start(tail[digits_end..], can_close_extension).size
-  hash_end = digits_end + skip_end(tail[digits_end..closing_end], c => c != '#').size
-
-  // A # on the next line may close this extension, or belong to what follows it.
-  end = try [hash_end, digits_end].first_where(end => is_whole_extension(tail, end, labels))
-  Spelling {
-    digits_start: chars.size - from_digits.size,
-    size: chars.size - tail.size + end,
-    is_marked: end > digits_end or not tail[..tail.size - from_digits.size].all(is_pause),
-  }
-}
-
-// If the first cut is inside an extension, all of that is left off, since half of one would hide
-// the number before it.
-fn up_to_cut(chars: [Char], labels: Labels) -> [Char] {
-  from chars
-
-  for at in 0..chars.size {
-    if cut_size(chars, at) is none { continue }
-    to_digit = skip_end(chars[..at], c => kind_of(c) is not :digit)
-    has_extension = spelling_after(chars[to_digit.size..], labels) is not none
-    return if has_extension { to_digit } else { chars[..at] }
-  }
-
-  chars
-}
-
-// Whether the text is an extension and perhaps some labels, up to a cut or slash from `end` on.
-fn is_whole_extension(tail: [Char], end: Size, labels: Labels) -> Bool {
-  require end <= tail.size
-
-  var stop = end
-  while stop < tail.size and cut_size(tail, stop) is none and not is_slash(tail[stop]) {
-    if kind_of(tail[stop]) is :digit { return false }
-    stop += 1
-  }
-
-  unlabeled = labels.at_end(tail[..stop]).rest
+  unlabeled = labels.at_end(field[start..stop]).rest
   if unlabeled.is_empty() { return false }
   extension = extension_in(unlabeled) catch _ { return false }
 
   // A long run after one pause is cut off as the next number. After a marker it could be either,
   // so it stays in the piece, which `parse` then refuses.
   not (extension.may_be_next_number() and extension.lead_in is :one_pause)
+}
+
+// Returns the PIN after an extension that ends at `start`. That's the next digits, if pauses come
+// straight before them, and they'd be an extension after a main number.
+fn pin_at(field: [Char], start: Size, labels: Labels) -> ExtensionSpan? {
+  require start <= field.size
+  claim if result is some(span) { start < span.digits_start <= span.end <= field.size }
+
+  digits_start = skip_from(field, start, c => kind_of(c) is not :digit)
+  pauses = start + skip_end(field[start..digits_start], is_pause).size
+  if digits_start == field.size or pauses == digits_start { return none }
+
+  // A word after a cut starts another entry. A lone # doesn't, since a dial string may have one.
+  for at in next_cut(field, start)..pauses {
+    if kind_of(field[at]) is :other and field[at] != '#' and not is_cut(field, at) { return none }
+  }
+
+  extension_at(field, pauses, labels)
+}
+
+fn role_of(reader: Reader, field: [Char], span: ExtensionSpan) -> Role {
+  require span.digits_start <= field.size
+
+  if span.has_marker or span.is_closed { return :extension }
+  end = next_number_end(field, span.digits_start, reader.labels)
+  role_of_first_digits(reader, field[span.digits_start..end])
+}
+
+// The next number could go on as far as the next cut. But if its own extension reaches across that
+// cut, it ends at the last digit before, since half of an extension would hide the number.
+fn next_number_end(field: [Char], start: Size, labels: Labels) -> Size {
+  require start <= field.size
+  claim start <= result <= field.size
+
+  cut = next_cut(field, start)
+  if cut == field.size { return cut }
+  digits_end = start + skip_end(field[start..cut], c => kind_of(c) is not :digit).size
+  if extension_at(field, digits_end, labels) is none { cut } else { digits_end }
 }
