@@ -2,10 +2,10 @@
 // position here is one in the whole field.
 
 import ./characters { is_pause, is_slash, is_tab_or_line_break, kind_of, skip_end, skip_from }
+import ./comma_and_slash { role_of }
 import ./extensions { can_close_extension, extension_in }
 import ./labels { Labels }
 import ./phone { Reader }
-import ./slashes { Role, role_of_first_digits }
 import ./text_rules { digits_of, is_digit }
 
 // It's unclear if what's kept in it as an extension could as well start another number.
@@ -152,24 +152,4 @@ fn pin_at(field: [Char], start: Size, labels: Labels) -> ExtensionSpan? {
   }
 
   extension_at(field, pauses, labels)
-}
-
-fn role_of(reader: Reader, field: [Char], span: ExtensionSpan) -> Role {
-  require span.digits_start <= field.size
-
-  if span.has_marker or span.is_closed { return :extension }
-  end = next_number_end(field, span.digits_start, reader.labels)
-  role_of_first_digits(reader, field[span.digits_start..end])
-}
-
-// The next number could go on as far as the next cut. But if its own extension reaches across that
-// cut, it ends at the last digit before, since half of an extension would hide the number.
-fn next_number_end(field: [Char], start: Size, labels: Labels) -> Size {
-  require start <= field.size
-  claim start <= result <= field.size
-
-  cut = next_cut(field, start)
-  if cut == field.size { return cut }
-  digits_end = start + skip_end(field[start..cut], c => kind_of(c) is not :digit).size
-  if extension_at(field, digits_end, labels) is none { cut } else { digits_end }
 }

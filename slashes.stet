@@ -1,6 +1,6 @@
 // Works out which of a piece's slashes come between two numbers, and which are inside one.
 
-import ./characters { digits_in, is_slash, kind_of, skip_start }
+import ./characters { is_slash, kind_of, skip_start }
 import ./entries { entry_of }
 import ./field_rules { has_slash }
 import ./numbers { Number }
@@ -55,54 +55,19 @@ internal fn cuts_of(reader: Reader, piece: [Char]) -> Cuts {
   :one_way(parts)
 }
 
-// What the digits after a comma or a semicolon are.
-internal type Role = extension | next_number | unclear
+// Returns the position of the first slash between two digits at which the text could be cut.
+internal fn first_slash(chars: [Char]) -> Size? {
+  claim if result is some(slash) { slash <= chars.size }
 
-// `chars` starts with digits that would do as an extension. If a slash follows them, they could
-// also be the next number's area code, as in 020/7946 0958;020/7946 0959.
-internal fn role_of_first_digits(reader: Reader, chars: [Char]) -> Role {
-  [_, slash, _, ..] = bounds_of(chars) else return :extension
-  after_slash = part_of(chars, slash, chars.size)
-  next_digit = chars.size - skip_start(after_slash, c => kind_of(c) is not :digit).size
-  role(
-    number_starts_before: starts_with_number(reader, chars, past: next_digit),
-    number_starts_after: starts_with_number(reader, after_slash, past: 0),
-    prefix_before: starts_with_prefix(reader, chars[..slash]),
-    prefix_after: starts_with_prefix(reader, after_slash),
-  )
-}
-
-// Each column is about what comes before the slash, or what comes after it.
-table role(
-  number_starts_before: Bool,
-  number_starts_after: Bool,
-  prefix_before: Bool,
-  prefix_after: Bool,
-) -> Role {
-  false | true | _     | _    => :extension
-  _     | _    | false | true => :extension
-  true  | true | _     | _    => :unclear
-  _     | _    | _     | _    => :next_number
-}
-
-// Digits that may be an extension never go in front of what's a number without them.
-claim every starts: Bool {
-  every before: Bool {
-    every after: Bool { role(starts, true, before, after) is not :next_number }
-  }
+  [_, slash, _, ..] = bounds_of(chars) else return none
+  slash
 }
 
 // Whether a first part that goes beyond the position `past` is read.
-fn starts_with_number(reader: Reader, chars: [Char], past: Int) -> Bool {
+internal fn starts_with_number(reader: Reader, chars: [Char], past: Int) -> Bool {
   bounds = bounds_of(chars)
   ends = bounds[..=farthest_end(reader, chars, bounds, 0)]
   ends.any(end => end > past and is_read(reader, chars[..end]))
-}
-
-// A plus sign counts as a prefix.
-fn starts_with_prefix(reader: Reader, chars: [Char]) -> Bool {
-  first = chars.first_where(c => kind_of(c) is :plus | :digit) else return false
-  kind_of(first) is :plus or reader.home.is_prefixed(digits_in(chars))
 }
 
 fn is_read(reader: Reader, part: [Char]) -> Bool { entry_of(reader, part).outcome.is_read() }
@@ -180,7 +145,7 @@ fn is_too_many(reader: Reader, digit_count: Size) -> Bool {
 }
 
 // The text between two bounds, without the slashes that it was cut at.
-fn part_of(piece: [Char], start: Size, end: Size) -> [Char] {
+internal fn part_of(piece: [Char], start: Size, end: Size) -> [Char] {
   require start <= end <= piece.size
   claim result.size <= end - start and digits_of(result) == digits_of(piece[start..end])
 
