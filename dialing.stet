@@ -6,7 +6,7 @@ part proofs/dialing
 import ./numbers { Number, Problem }
 import ./plans { Plan }
 import ./rules {
-  are_choices, are_searchable, brackets_prefix, can_mean, dials_abroad, dials_at_home,
+  are_choices, are_searchable, brackets_prefix, can_mean, dials_at_home, dials_bracketed,
   has_no_repeats, has_unknown_code, have_clear_codes, is_candidate, is_dialed, is_long,
   is_plainly_international, is_preferred, is_right_misfit, is_short, is_valid, lacks_plus,
   lost_its_plus, lost_its_prefix, openings, rest_after, runs_over, spells, spells_properly,

@@ -167,6 +167,20 @@ pub spec fn dials_abroad(written: Written, home: Plan, rest: [u8]) -> Bool {
   }
 }
 
+// Whether it's a call abroad with the domestic prefix in brackets, as in +44 (0)20 7946 0958.
+pub spec fn dials_bracketed(written: Written, home: Plan, plan: Plan, national: [u8]) -> Bool {
+  dials_abroad(written, home, plan.country_code.bytes + (plan.domestic_prefix.bytes + national))
+    and brackets_prefix(written, plan, national.size)
+}
+
+// Whether brackets hold just as many digits as the domestic prefix, before the national number.
+pub spec fn brackets_prefix(written: Written, plan: Plan, national_size: Int) -> Bool {
+  any span in written.bracketed {
+    span.start + plan.domestic_prefix.size == span.end
+      and span.end + national_size == written.digits.size
+  }
+}
+
 pub spec fn is_plainly_international(written: Written) -> Bool {
   written.has_plus and written.bracketed.is_empty()
 }
@@ -175,40 +189,44 @@ pub spec fn is_in_home_country(written: Written, home: Plan, plan: Plan) -> Bool
   not written.has_plus and plan.country_code == home.country_code
 }
 
-// Whether a number is valid, and is one that the writer could have meant.
-pub spec fn can_mean(written: Written, home: Plan, plans: [Plan], number: Number) -> Bool {
+// Whether a number has the extension that's written, and is valid by a plan that passes the test.
+// The five terms below differ only in that test, which says how the national number is spelled.
+spec fn is_valid_where(
+  written: Written,
+  plans: [Plan],
+  number: Number,
+  is_spelled: fn(Plan, [u8]) -> Bool,
+) -> Bool {
   number.extension == written.extension and any plan in plans {
     plan.country_code == number.country_code
       and is_valid(number.national.bytes, plan)
-      and spells(written, home, plan, number.national.bytes)
+      and is_spelled(plan, number.national.bytes)
   }
+}
+
+// Whether a number is valid, and is one that the writer could have meant.
+pub spec fn can_mean(written: Written, home: Plan, plans: [Plan], number: Number) -> Bool {
+  is_valid_where(written, plans, number, (plan, it) => spells(written, home, plan, it))
 }
 
 // Whether a number is valid, and is written in one of the correct ways to dial it.
 pub spec fn is_dialed(written: Written, home: Plan, plans: [Plan], number: Number) -> Bool {
-  number.extension == written.extension and any plan in plans {
-    plan.country_code == number.country_code
-      and is_valid(number.national.bytes, plan)
-      and spells_properly(written, home, plan, number.national.bytes)
-  }
+  is_valid_where(written, plans, number, (plan, it) => spells_properly(written, home, plan, it))
 }
 
 // Whether a number is valid, and is written without the domestic prefix that the home has.
 pub spec fn lost_its_prefix(written: Written, home: Plan, plans: [Plan], number: Number) -> Bool {
-  number.extension == written.extension and any plan in plans {
-    plan.country_code == number.country_code
-      and is_valid(number.national.bytes, plan)
-      and lacks_prefix(written, home, plan, number.national.bytes)
-  }
+  is_valid_where(written, plans, number, (plan, it) => lacks_prefix(written, home, plan, it))
 }
 
 // Whether a number is valid, and is written with the home's country code but no plus sign.
 pub spec fn lost_its_plus(written: Written, home: Plan, plans: [Plan], number: Number) -> Bool {
-  number.extension == written.extension and any plan in plans {
-    plan.country_code == number.country_code
-      and is_valid(number.national.bytes, plan)
-      and lacks_plus(written, home, plan, number.national.bytes)
-  }
+  is_valid_where(written, plans, number, (plan, it) => lacks_plus(written, home, plan, it))
+}
+
+// Whether a number is valid, and is dialed from abroad with its domestic prefix in brackets.
+spec fn has_bracketed_prefix(written: Written, home: Plan, plans: [Plan], number: Number) -> Bool {
+  is_valid_where(written, plans, number, (plan, it) => dials_bracketed(written, home, plan, it))
 }
 
 // Whether a number is valid in the home region, and is written without the area code that was
@@ -229,34 +247,6 @@ pub spec fn lost_its_area_code(
     and number.national.bytes == code.bytes + digits
     and number.extension == written.extension
     and is_valid(number.national.bytes, home)
-}
-
-// Whether a number is valid, and is dialed from abroad with its domestic prefix in brackets.
-pub spec fn has_bracketed_prefix(
-  written: Written,
-  home: Plan,
-  plans: [Plan],
-  number: Number,
-) -> Bool {
-  national = number.national.bytes
-  number.extension == written.extension and any plan in plans {
-    plan.country_code == number.country_code
-      and is_valid(national, plan)
-      and dials_abroad(
-        written,
-        home,
-        plan.country_code.bytes + (plan.domestic_prefix.bytes + national),
-      )
-      and brackets_prefix(written, plan, national.size)
-  }
-}
-
-// Whether brackets hold just as many digits as the domestic prefix, before the national number.
-pub spec fn brackets_prefix(written: Written, plan: Plan, national_size: Int) -> Bool {
-  any span in written.bracketed {
-    span.start + plan.domestic_prefix.size == span.end
-      and span.end + national_size == written.digits.size
-  }
 }
 
 // Whether a number is written in a way that ranks with the correct ones.

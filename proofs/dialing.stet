@@ -140,10 +140,8 @@ spec fn ranks_as_proper(
   plan: Plan,
   national: [u8],
 ) -> Bool {
-  coded_with_prefix = plan.country_code.bytes + (plan.domestic_prefix.bytes + national)
   spells_properly(written, home, plan, national)
-    or (dials_abroad(written, home, coded_with_prefix)
-      and brackets_prefix(written, plan, national.size))
+    or dials_bracketed(written, home, plan, national)
     or (lacks_plus(written, home, plan, national)
       and any number: Number { lost_its_prefix(written, home, plans, number) })
 }
