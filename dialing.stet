@@ -6,11 +6,11 @@ part proofs/dialing
 import ./numbers { Number, Problem }
 import ./plans { Plan }
 import ./rules {
-  are_choices, are_searchable, brackets_prefix, can_mean, dials_at_home, dials_bracketed,
-  has_no_repeats, has_unknown_code, have_clear_codes, is_candidate, is_dialed, is_long,
-  is_plainly_international, is_preferred, is_right_misfit, is_short, is_valid, lacks_plus,
+  are_choices, are_searchable, brackets_prefix, can_mean, code_and_prefix, dials_at_home,
+  dials_bracketed, has_no_repeats, has_unknown_code, have_clear_codes, is_candidate, is_dialed,
+  is_long, is_plainly_international, is_preferred, is_right_misfit, is_short, is_valid, lacks_plus,
   lost_its_plus, lost_its_prefix, openings, rest_after, runs_over, spells, spells_properly,
-  starts_with_exit, stops_short,
+  starts_with_exit, stops_short, with_code, with_code_and_prefix,
 }
 import ./written { Span, Written }
 
@@ -99,13 +99,13 @@ fn readings_from_abroad(digits: Str, written: Written, plans: [Plan]) -> List<Re
   claim every reading in result { plans.has(reading.plan) and reading.follows_code(digits) }
   claim every reading in result {
     if written.bracketed.is_empty() and reading.rank == :proper and reading.national.size > 0 {
-      digits.bytes == reading.plan.country_code.bytes + reading.national.bytes
+      digits.bytes == with_code(reading.plan, reading.national.bytes)
     }
   }
 
   claim every plan in plans {
     every national: Text {
-      if plan.country_code.size > 0 and digits.bytes == plan.country_code.bytes + national.bytes {
+      if plan.country_code.size > 0 and digits.bytes == with_code(plan, national.bytes) {
         lists(result, plan, national)
       }
     }
@@ -116,11 +116,7 @@ fn readings_from_abroad(digits: Str, written: Written, plans: [Plan]) -> List<Re
   claim every plan in plans {
     if plan.country_code.size > 0 {
       covers(result, plan, rest_after(plan.country_code.bytes, digits.bytes))
-        and covers(
-          result,
-          plan,
-          rest_after(plan.country_code.bytes + plan.domestic_prefix.bytes, digits.bytes),
-        )
+        and covers(result, plan, rest_after(code_and_prefix(plan), digits.bytes))
     }
   }
 

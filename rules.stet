@@ -120,9 +120,20 @@ pub spec fn is_in_any_plan(plans: [Plan], number: Number) -> Bool {
   any plan in plans { is_in_plan(plan, number) }
 }
 
+// A national number after its country code, as in 44 20 7946 0958.
+pub spec fn with_code(plan: Plan, national: [u8]) -> [u8] { plan.country_code.bytes + national }
+
+// The same with the domestic prefix between them, as in 44 0 20 7946 0958.
+pub spec fn with_code_and_prefix(plan: Plan, national: [u8]) -> [u8] {
+  with_code(plan, plan.domestic_prefix.bytes + national)
+}
+
+// Just the country code and the domestic prefix, as in 44 0.
+pub spec fn code_and_prefix(plan: Plan) -> [u8] { with_code(plan, plan.domestic_prefix.bytes) }
+
 // Whether the digits are a correct way to dial a national number of this plan from home.
 pub spec fn spells_properly(written: Written, home: Plan, plan: Plan, national: [u8]) -> Bool {
-  dials_abroad(written, home, plan.country_code.bytes + national)
+  dials_abroad(written, home, with_code(plan, national))
     or dials_at_home(written, home, plan, national)
 }
 
@@ -143,18 +154,16 @@ pub spec fn lacks_prefix(written: Written, home: Plan, plan: Plan, national: [u8
 
 // Whether the digits are the home's country code, perhaps a domestic prefix, and the number.
 pub spec fn lacks_plus(written: Written, home: Plan, plan: Plan, national: [u8]) -> Bool {
-  coded = plan.country_code.bytes + national
-  coded_with_prefix = plan.country_code.bytes + (plan.domestic_prefix.bytes + national)
+  digits = written.digits.bytes
   is_in_home_country(written, home, plan)
-    and (written.digits.bytes == coded or written.digits.bytes == coded_with_prefix)
+    and (digits == with_code(plan, national) or digits == with_code_and_prefix(plan, national))
 }
 
 // Whether the digits are any way that's accepted to write it. They're always the whole national
 // number, after nothing but a country code and prefixes from the plans.
 pub spec fn spells(written: Written, home: Plan, plan: Plan, national: [u8]) -> Bool {
-  coded_with_prefix = plan.country_code.bytes + (plan.domestic_prefix.bytes + national)
   spells_properly(written, home, plan, national)
-    or dials_abroad(written, home, coded_with_prefix)
+    or dials_abroad(written, home, with_code_and_prefix(plan, national))
     or lacks_plus(written, home, plan, national)
 }
 
@@ -169,7 +178,7 @@ pub spec fn dials_abroad(written: Written, home: Plan, rest: [u8]) -> Bool {
 
 // Whether it's a call abroad with the domestic prefix in brackets, as in +44 (0)20 7946 0958.
 pub spec fn dials_bracketed(written: Written, home: Plan, plan: Plan, national: [u8]) -> Bool {
-  dials_abroad(written, home, plan.country_code.bytes + (plan.domestic_prefix.bytes + national))
+  dials_abroad(written, home, with_code_and_prefix(plan, national))
     and brackets_prefix(written, plan, national.size)
 }
 
@@ -324,12 +333,11 @@ pub spec fn runs_over(written: Written, home: Plan, plans: [Plan]) -> Bool {
 // only judged as one.
 pub spec fn openings(written: Written, home: Plan, plan: Plan) -> [[u8]] {
   code = plan.country_code.bytes
-  code_and_prefix = code + plan.domestic_prefix.bytes
   exit = home.exit_prefix.bytes
-  if written.has_plus { return [code, code_and_prefix] }
-  if starts_with_exit(written, home) { return [exit + code, exit + code_and_prefix] }
+  if written.has_plus { return [code, code_and_prefix(plan)] }
+  if starts_with_exit(written, home) { return [exit + code, exit + code_and_prefix(plan)] }
   if plan.country_code != home.country_code { return [] }
-  [[], home.domestic_prefix.bytes, code, code_and_prefix]
+  [[], home.domestic_prefix.bytes, code, code_and_prefix(plan)]
 }
 
 // Whether the digits start with the home's exit prefix, as far as they go.

@@ -4,10 +4,9 @@
 part of dialing
 
 spec fn Reading.follows_code(self, digits: Str) -> Bool {
-  code = @plan.country_code.bytes
   @national.size == 0
-    or digits.bytes == code + @national.bytes
-    or digits.bytes == code + (@plan.domestic_prefix.bytes + @national.bytes)
+    or digits.bytes == with_code(@plan, @national.bytes)
+    or digits.bytes == with_code_and_prefix(@plan, @national.bytes)
 }
 
 spec fn Reading.is_sound(self, written: Written, home: Plan, plans: [Plan]) -> Bool {
@@ -32,9 +31,8 @@ spec fn lists(readings: [Reading], plan: Plan, national: Str) -> Bool {
 }
 
 spec fn Reading.is_split_abroad(self, digits: [u8]) -> Bool {
-  code = @plan.country_code.bytes
-  rest_after(code, digits) == @national.bytes
-    or rest_after(code + @plan.domestic_prefix.bytes, digits) == @national.bytes
+  rest_after(@plan.country_code.bytes, digits) == @national.bytes
+    or rest_after(code_and_prefix(@plan), digits) == @national.bytes
 }
 
 // Whether the readings include this one, of either rank, if there is one.
@@ -76,15 +74,14 @@ spec fn are_ranked_abroad(
 ) -> Bool {
   (every reading in readings {
     if reading.rank == :proper and reading.national.size > 0 {
-      digits.bytes == reading.plan.country_code.bytes + reading.national.bytes
+      digits.bytes == with_code(reading.plan, reading.national.bytes)
         or brackets_prefix(written, reading.plan, reading.national.size)
     }
   })
     and every plan in plans {
       every national: Text {
         if plan.country_code.size > 0
-            and digits.bytes
-              == plan.country_code.bytes + (plan.domestic_prefix.bytes + national.bytes) {
+            and digits.bytes == with_code_and_prefix(plan, national.bytes) {
           covers(readings, plan, national.bytes)
             and if brackets_prefix(written, plan, national.size) { lists(readings, plan, national) }
         }
