@@ -7,10 +7,10 @@ import ./numbers { Number, Problem }
 import ./plans { Plan }
 import ./rules {
   are_choices, are_searchable, brackets_prefix, can_mean, code_and_prefix, dials_at_home,
-  dials_bracketed, has_no_repeats, has_unknown_code, have_clear_codes, is_candidate, is_dialed,
-  is_long, is_plainly_international, is_preferred, is_right_misfit, is_short, is_valid, lacks_plus,
-  lost_its_plus, lost_its_prefix, openings, rest_after, runs_over, spells, spells_properly,
-  starts_with_exit, stops_short, with_code, with_code_and_prefix,
+  dials_bracketed, has_unknown_code, have_clear_codes, is_candidate, is_dialed, is_long,
+  is_plainly_international, is_preferred, is_real_choice, is_right_misfit, is_short, is_valid,
+  lacks_plus, lost_its_plus, lost_its_prefix, openings, rest_after, runs_over, spells,
+  spells_properly, starts_with_exit, stops_short, with_code, with_code_and_prefix,
 }
 import ./written { Span, Written }
 
@@ -257,11 +257,13 @@ fn choose_best(readings: [Reading], written: Written) -> Number? fails Problem {
 fn choose(readings: [Reading], rank: Rank, written: Written) -> Number? fails Problem {
   proved require every reading in readings { reading.plan.leading_digits.is_sorted() }
   claim if succeeds and result is some(number) { offers(readings, rank, written, number) }
+
+  // It follows that the first two choices differ, but saying so gives the prover two to compare.
+  // It needs them to show that a number with a plus sign and no brackets is never ambiguous.
   claim if fails {
     fails :ambiguous(choices)
-      and choices.size >= 2
+      and is_real_choice(choices)
       and choices[0] != choices[1]
-      and has_no_repeats(choices)
       and every number in choices { offers(readings, rank, written, number) }
   }
 

@@ -281,7 +281,7 @@ pub spec fn are_choices(written: Written, home: Plan, plans: [Plan], choices: [N
 }
 
 pub spec fn is_real_choice(choices: [Number]) -> Bool {
-  choices.size >= 2 and choices[0] != choices[1] and has_no_repeats(choices)
+  choices.size >= 2 and has_no_repeats(choices)
 }
 
 pub spec fn has_no_repeats(numbers: [Number]) -> Bool {
