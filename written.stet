@@ -127,19 +127,27 @@ pub fn scan(text: Str) -> Written fails Problem {
   proof decimal_has_no_break(main)
   if break_among_digits(main) is some(c) { fail :unexpected(c) }
   if has_zero_fraction(main) { fail :unexpected('.') }
-  plus = has_plus(main)
-  var extension: Text? = none
-  if end < chars.size {
-    found = extension_in(chars[end..])
-    if found.may_be_next_number() { fail :unclear_extension }
-    extension = found.digits
+  written = Written {
+    has_plus: has_plus(main),
+    digits: digits_in(main),
+    bracketed: bracketed_in(main),
+    extension: if end < chars.size { extension_digits(chars[end..]) } else { none },
   }
 
   // In 030 123456 (12) or 030 123456 (12,13), the 12 may well be an extension.
   if is_last_digit_in_brackets(main) { fail :unclear_extension }
   proof each_bracket_is_left(main)
   proof digits_stay_on_one_side(all)
-  Written { has_plus: plus, digits: digits_in(main), bracketed: bracketed_in(main), extension }
+  written
+}
+
+// In a single number, an extension that may be the next number is refused.
+fn extension_digits(tail: [Char]) -> Text fails Problem {
+  require not tail.is_empty()
+
+  extension = extension_in(tail)
+  if extension.may_be_next_number() { fail :unclear_extension }
+  extension.digits
 }
 
 // Address books export numbers as links, such as tel:+1-212-555-0123.
