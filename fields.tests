@@ -47,6 +47,12 @@ test "digits that are cut off from what they belong to are read alone" {
   expect field_in("US", "+44\t2079460958") == [too_short, "+12079460958"]
 }
 
+test "a local number that's cut off from its own area code gets the home's" {
+  expect field_in("US 212", "(917)\n555-0199") == [too_short, "+12125550199"]
+  expect field_in("US 212", "tel:555-0199;phone-context=+1-917")
+    == ["tel: +12125550199", "unexpected character 'p'"]
+}
+
 test "a plus sign before a line break counts only if the field has nothing else" {
   expect field_in("DE", "+\n49 30 123456") == ["+4930123456"]
 
@@ -54,10 +60,14 @@ test "a plus sign before a line break counts only if the field has nothing else"
   expect field_in("DE", field)
     == ["+4930654321", too_short, "the number could be +494930123456 or +4930123456"]
   expect texts_in("DE", field) == ["030 654321", "+", "49 30 123456"]
+
+  expect field_in("IT", "+\n393/1234567") == ["+3931234567"]
+  expect field_in("IT", "06 123456 | +\n393/1234567") == ["+3906123456", too_short, "+393931234567"]
 }
 
 test "where lengths vary, digits beside a number can join it" {
   expect field_in("DE", "2) 0171 1234567") == ["+49201711234567"]
+  expect field_in("DE", "Mobile 2 (0171) 1234567") == ["mobile: +49201711234567"]
   expect field_in("DE", "030/123456 030/654321") == ["+4930123456030", "+49654321"]
 }
 

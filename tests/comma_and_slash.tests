@@ -54,6 +54,10 @@ test "digits that a # closes before a slash are the extension" {
     == ["+12125550123;ext=1234", "+19175550199"]
 }
 
+test "a # before a slash doesn't close an extension if another follows the slash" {
+  expect field_in("GB", "020 7946 0958,12#/#34") == ["+442079460958", "unexpected character '#'"]
+}
+
 test "an area code between a comma and a slash isn't taken for an extension" {
   pause = each(",", ";", ";;")
   expect field_in("GB", "020/7946 0958{pause}{each("020", "20")}/7946 0959")

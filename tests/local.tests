@@ -125,3 +125,10 @@ test "part of a number can pass for a local one" {
   expect read_in("US 212", "917-555-0") == "+12129175550"
   expect field_in("US 212", "917, 555-0199") == [too_short, "+12125550199"]
 }
+
+test "a date or a stray extension can pass for a local number" {
+  expect read_in("US 212", "3/14/2027") == "+12123142027"
+  expect field_in("DE 30", each("030 123456 x1234 or 1235", "030 123456, ext. 1234/1235"))
+    == ["+4930123456;ext=1234", "+49301235"]
+  expect field_in("DE 30", "030 123456\t1234") == ["+4930123456", "+49301234"]
+}
