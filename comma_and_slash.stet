@@ -14,7 +14,7 @@ internal fn role_of(reader: Reader, field: [Char], span: ExtensionSpan) -> Role 
   require span.digits_start <= field.size
 
   // An area code has no marker and no closing #, and here it needs a slash after it.
-  if span.has_marker or span.is_closed { return :extension }
+  if span.has_marker or span.ends_in_hash { return :extension }
   chars = field[span.digits_start..next_number_end(field, span.digits_start, reader.labels)]
   slash = first_slash(chars) else return :extension
 

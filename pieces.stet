@@ -13,7 +13,7 @@ internal data Piece { chars: [Char], is_unclear: Bool }
 
 // Where something that's spelled like an extension is. It ends after its digits, or after the #
 // that closes them.
-internal data ExtensionSpan { digits_start: Size, end: Size, has_marker: Bool, is_closed: Bool }
+internal data ExtensionSpan { digits_start: Size, end: Size, has_marker: Bool, ends_in_hash: Bool }
 
 // Some of the pieces may be blank.
 internal fn pieces_of(reader: Reader, field: [Char]) -> List<Piece> {
@@ -111,12 +111,12 @@ internal fn extension_at(field: [Char], start: Size, labels: Labels) -> Extensio
   if closing.find_last_where(c => c == '#') is some(hash) {
     end = digits_end + hash + 1
     if is_whole_extension(field, lead_in, end, labels) {
-      return ExtensionSpan { digits_start, end, has_marker, is_closed: true }
+      return ExtensionSpan { digits_start, end, has_marker, ends_in_hash: true }
     }
   }
 
   if not is_whole_extension(field, lead_in, digits_end, labels) { return none }
-  ExtensionSpan { digits_start, end: digits_end, has_marker, is_closed: false }
+  ExtensionSpan { digits_start, end: digits_end, has_marker, ends_in_hash: false }
 }
 
 // Whether the text from `start` is an extension and perhaps some labels, up to the first cut or
